@@ -1,0 +1,105 @@
+// Where a cloakroom's pegs are, and what it means for a group of them to be connected.
+import ./group { Group, Peg, common, has, is_within, only, peg_count, union }
+
+// The rails are staggered like bricks, so a column is half as wide as a coat.
+pub data Spot { rail: u8, column: u8 }
+
+// A coat's neighbors are the next along its rail, and those that overlap it on the rails above and
+// below.
+pub fn Spot.is_beside(self, other: Spot) -> Bool {
+  rails = (Int(@rail) - other.rail).abs()
+  columns = (Int(@column) - other.column).abs()
+  (rails == 0 and columns == 2) or (rails == 1 and columns == 1)
+}
+
+pub type Room { pub readonly spots: List<Spot>, neighbors: List<Group> }
+  claim @spots.size == peg_count and @neighbors.size == peg_count
+  claim every a: Peg {
+    every b: Peg { has(@neighbors[a], b) == @spots[a].is_beside(@spots[b]) }
+  }
+
+// The plan has a line for each rail, with an "o" for each peg. Pegs are numbered in reading order.
+pub fn Room.new(plan: [Str]) -> Room {
+  var spots = List<Spot>()
+  for rail, line in plan {
+    for column, mark in line.bytes {
+      if mark == 'o' { spots.push(Spot { rail: u8(rail), column: u8(column) }) }
+    }
+  }
+
+  if spots.size != peg_count { panic("a plan needs a dozen pegs") }
+  Room { spots, neighbors: spots.map(spot => pegs_beside(spot, spots)) }
+}
+
+fn pegs_beside(spot: Spot, spots: [Spot]) -> Group {
+  require spots.size == peg_count
+  claim every peg: Peg { has(result, peg) == spot.is_beside(spots[peg]) }
+
+  group.matching(peg => spot.is_beside(spots[peg]))
+}
+
+pub fn Room.are_neighbors(self, a: Peg, b: Peg) -> Bool {
+  claim result == @spots[a].is_beside(@spots[b])
+  claim result == @spots[b].is_beside(@spots[a])
+
+  has(@neighbors[a], b)
+}
+
+// However a connected group is cut in two, a pair of neighbors lies across the cut.
+pub spec fn Room.is_connected(self, pegs: Group) -> Bool {
+  every part: Group {
+    if cuts(part, pegs) { @is_bridged(part, pegs) }
+  }
+}
+
+spec fn cuts(part: Group, pegs: Group) -> Bool {
+  (any peg: Peg { has(pegs, peg) and has(part, peg) }) and not is_within(pegs, part)
+}
+
+spec fn Room.is_bridged(self, part: Group, pegs: Group) -> Bool {
+  any a: Peg {
+    any b: Peg {
+      has(pegs, a) and has(pegs, b) and has(part, a) and not has(part, b) and @are_neighbors(a, b)
+    }
+  }
+}
+
+// These pegs and all their neighbors.
+fn Room.around(self, pegs: Group) -> Group {
+  claim every b: Peg {
+    has(result, b) == (has(pegs, b) or any a: Peg { has(pegs, a) and @are_neighbors(a, b) })
+  }
+
+  var found = pegs
+  for peg in 0..peg_count {
+    invariant every b: Peg {
+      has(found, b)
+        == (has(pegs, b) or any a: Peg { a < peg and has(pegs, a) and @are_neighbors(a, b) })
+    }
+
+    if has(pegs, peg) { found = union(found, @neighbors[peg]) }
+  }
+
+  found
+}
+
+// All the members that word can reach from `start`, passing only from neighbor to neighbor among
+// them.
+pub fn Room.reach(self, start: Peg, members: Group) -> Group {
+  require has(members, start)
+  claim has(result, start) and is_within(result, members) and @is_connected(result)
+  claim every other: Group {
+    if has(other, start) and is_within(other, members) and @is_connected(other) {
+      is_within(other, result)
+    }
+  }
+
+  var reached = only(start)
+  loop {
+    invariant has(reached, start) and is_within(reached, members) and @is_connected(reached)
+
+    wider = common(@around(reached), members)
+    if wider == reached { return reached }
+    reached = wider
+  }
+}
