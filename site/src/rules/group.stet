@@ -58,3 +58,7 @@ pub spec fn is_within(part: Group, whole: Group) -> Bool {
     if has(part, peg) { has(whole, peg) }
   }
 }
+
+pub spec fn overlaps(first: Group, second: Group) -> Bool {
+  any peg: Peg { has(first, peg) and has(second, peg) }
+}

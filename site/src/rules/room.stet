@@ -1,5 +1,5 @@
 // Where a cloakroom's pegs are, and what it means for a group of them to be connected.
-import ./group { Group, Peg, common, has, is_within, only, peg_count, union }
+import ./group { Group, Peg, common, has, is_within, only, overlaps, peg_count, union }
 
 // The rails are staggered like bricks, so a column is half as wide as a coat.
 pub data Spot { rail: u8, column: u8 }
@@ -19,7 +19,7 @@ pub type Room { pub readonly spots: List<Spot>, neighbors: List<Group> }
   }
 
 // The plan has a line for each rail, with an "o" for each peg. Pegs are numbered in reading order.
-pub fn Room.new(plan: [Str]) -> Room {
+pub fn Room.new(plan: [Text]) -> Room {
   var spots = List<Spot>()
   for rail, line in plan {
     for column, mark in line.bytes {
@@ -53,7 +53,7 @@ pub spec fn Room.is_connected(self, pegs: Group) -> Bool {
 }
 
 spec fn cuts(part: Group, pegs: Group) -> Bool {
-  (any peg: Peg { has(pegs, peg) and has(part, peg) }) and not is_within(pegs, part)
+  overlaps(pegs, part) and not is_within(pegs, part)
 }
 
 spec fn Room.is_bridged(self, part: Group, pegs: Group) -> Bool {
@@ -89,7 +89,7 @@ pub fn Room.reach(self, start: Peg, members: Group) -> Group {
   require has(members, start)
   claim has(result, start) and is_within(result, members) and @is_connected(result)
   claim every other: Group {
-    if has(other, start) and is_within(other, members) and @is_connected(other) {
+    if overlaps(other, result) and is_within(other, members) and @is_connected(other) {
       is_within(other, result)
     }
   }

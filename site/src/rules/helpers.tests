@@ -1,0 +1,70 @@
+// Racks to test with, and slow, plain versions of the rules that share no code with the real ones.
+import random
+import ./delegation { Delegation }
+import ./rack { Coat, Rack, Side }
+import ./room { Room }
+
+// The pegs are numbered like this:
+//   0 1 2 3
+//    4 5 6 7
+//   8 9 10 11
+pub const hall: List<Text> = ["o o o o", " o o o o", "o o o o"]
+
+table ribbon_for(mark: u8) -> Side? {
+  'G'  => :gold
+  'R'  => :rose
+  else => none
+}
+
+// `ribbons` has a G, an R or a dot for each peg, and a space between rails.
+pub fn rack_of(votes: [u8], ribbons: Str = ".... .... ....") -> Rack {
+  marks = ribbons.replace(" ", "")
+  coats = List.filled_by(12, peg => Coat {
+    delegation: Delegation.all[peg],
+    votes: votes[peg],
+    ribbon: ribbon_for(marks[peg]),
+  })
+
+  Rack { room: Frozen.of(Room(hall)), coats }
+}
+
+pub fn random_rack(seed: u32) -> Rack {
+  var dice = random.new(seed)
+  var votes = List<u8>(), ribbons = ""
+  for _ in 0..12 {
+    votes.push(u8(1 + dice.below(12)))
+    ribbons.push("GGRR."[dice.below(5)])
+  }
+
+  rack_of(votes, ribbons)
+}
+
+const hall_neighbors: List<List<Int>> = [
+  [1, 4], [0, 2, 4, 5], [1, 3, 5, 6], [2, 6, 7],
+  [0, 1, 5, 8, 9], [1, 2, 4, 6, 9, 10], [2, 3, 5, 7, 10, 11], [3, 6, 11],
+  [4, 9], [4, 5, 8, 10], [5, 6, 9, 11], [6, 7, 10],
+]
+
+// Whether some connected part of these pegs, in the hall, outvotes everybody else.
+pub fn plainly_carries(rack: Rack, members: [Int]) -> Bool {
+  members.any(start => {
+    var reached: List<Int> = [start], next = 0
+    while next < reached.size {
+      for peg in hall_neighbors[reached[next]] {
+        if members.has(peg) and not reached.has(peg) { reached.push(peg) }
+      }
+
+      next += 1
+    }
+
+    ayes = reached.sum(peg => Int(rack.coats[peg].votes))
+    ayes > rack.coats.sum(coat => Int(coat.votes)) - ayes
+  })
+}
+
+pub fn plainly_wins(rack: Rack, side: Side) -> Bool {
+  plainly_carries(
+    rack,
+    List.filled_by(12, peg => peg).filter(peg => rack.coats[peg].ribbon == side),
+  )
+}
