@@ -12,10 +12,19 @@ pub fn Spot.is_beside(self, other: Spot) -> Bool {
   (rails == 0 and columns == 2) or (rails == 1 and columns == 1)
 }
 
-pub type Room { pub readonly spots: List<Spot>, neighbors: List<Group> }
+pub type Room {
+  pub readonly spots: List<Spot>,
+  pub readonly pairs: List<(Peg, Peg)>,
+  neighbors: List<Group>,
+}
   claim @spots.size == peg_count and @neighbors.size == peg_count
   claim every a: Peg {
     every b: Peg { has(@neighbors[a], b) == @spots[a].is_beside(@spots[b]) }
+  }
+  claim every a: Peg {
+    every b: Peg {
+      if a < b and @spots[a].is_beside(@spots[b]) { @pairs.has((a, b)) }
+    }
   }
 
 // The plan has a line for each rail, with an "o" for each peg. Pegs are numbered in reading order.
@@ -28,7 +37,36 @@ pub fn Room.new(plan: [Text]) -> Room {
   }
 
   if spots.size != peg_count { panic("a plan needs a dozen pegs") }
-  Room { spots, neighbors: spots.map(spot => pegs_beside(spot, spots)) }
+  Room {
+    spots,
+    pairs: neighboring_pairs(spots),
+    neighbors: spots.map(spot => pegs_beside(spot, spots)),
+  }
+}
+
+fn neighboring_pairs(spots: [Spot]) -> List<(Peg, Peg)> {
+  require spots.size == peg_count
+  claim every a: Peg {
+    every b: Peg {
+      if a < b and spots[a].is_beside(spots[b]) { result.has((a, b)) }
+    }
+  }
+
+  var pairs = List<(Peg, Peg)>()
+  for index in 0..peg_count * peg_count {
+    invariant every a: Peg {
+      every b: Peg {
+        if a * peg_count + b < index and a < b and spots[a].is_beside(spots[b]) {
+          pairs.has((a, b))
+        }
+      }
+    }
+
+    (low, high) = (index / peg_count, index % peg_count)
+    if low < high and spots[low].is_beside(spots[high]) { pairs.push((low, high)) }
+  }
+
+  pairs
 }
 
 fn pegs_beside(spot: Spot, spots: [Spot]) -> Group {

@@ -1,0 +1,135 @@
+// One moment of a game, and the moves that lead on from it.
+import ./group { Peg, peg_count }
+import ./rack { Coat, Rack, Side }
+
+pub type Move = pin(Peg) | swap(Peg, Peg)
+pub type Outcome = open | won(Side) | deadlock
+pub type Refusal = game_over | already_pinned | not_neighbors | reverses_swap
+
+// The bell rings when there are no moves left. Without it, two fixers could swap coats for ever.
+pub type Position {
+  pub readonly rack: Rack,
+  pub readonly turn: Side,
+  pub readonly moves_left: Size,
+  pub readonly last_move: Move?,
+  pub readonly outcome: Outcome,
+}
+  claim every side: Side { (@outcome == :won(side)) == @rack.is_won_by(side) }
+  claim if @outcome is not :won(_) { (@outcome == :deadlock) == (@moves_left == 0) }
+
+pub fn Position.new(
+  take rack: Rack,
+  turn: Side,
+  moves_left: Size,
+  last_move: Move? = none,
+) -> Position {
+  outcome: Outcome = match rack.winner() {
+    some(side) => :won(side)
+    none if moves_left == 0 => :deadlock
+    none => :open
+  }
+
+  Position { rack, turn, moves_left, last_move, outcome }
+}
+
+// Why this move can't be made, or none if it can.
+pub fn Position.refusal(self, move: Move) -> Refusal? {
+  if @outcome != :open { return :game_over }
+  match move {
+    :pin(peg) if @rack.coats[peg].ribbon is not none => :already_pinned
+    :swap(a, b) if not @rack.room.are_neighbors(a, b) => :not_neighbors
+    :swap(a, b) if @last_move == Move.swap(a, b) or @last_move == Move.swap(b, a) => :reverses_swap
+    else => none
+  }
+}
+
+pub fn Position.allows(self, move: Move) -> Bool { @refusal(move) is none }
+
+// Every move is made here, so these claims bind both players and the opponent's search.
+pub fn Position.after(self, move: Move) -> Position {
+  proved require @allows(move)
+  claim @outcome == :open and result.turn != @turn
+  claim result.moves_left == @moves_left - 1 and result.last_move == move
+  claim if move is :pin(peg) {
+    @rack.coats[peg].ribbon is none
+      and result.rack.coats[peg] == Coat { ..@rack.coats[peg], ribbon: @turn }
+      and every other: Peg {
+        other == peg or result.rack.coats[other] == @rack.coats[other]
+      }
+  }
+
+  claim if move is :swap(a, b) {
+    @rack.room.are_neighbors(a, b)
+      and result.rack.coats[a] == @rack.coats[b]
+      and result.rack.coats[b] == @rack.coats[a]
+      and every other: Peg {
+        other == a or other == b or result.rack.coats[other] == @rack.coats[other]
+      }
+  }
+
+  var rack = @rack
+  match move {
+    :pin(peg) => rack.coats[peg].ribbon = @turn
+    :swap(a, b) => rack.coats.swap(min(a, b), max(a, b))
+  }
+
+  Position(rack, @turn.other(), @moves_left - 1, last_move: move)
+}
+
+// Nobody may immediately reverse a swap. Whatever the reply is, neither coat is back where it was.
+pub proof fn no_reply_undoes_a_swap(start: Position, a: Peg, b: Peg, reply: Move) {
+  require start.allows(:swap(a, b)) and start.after(:swap(a, b)).allows(reply)
+  require every i: Peg {
+    every j: Peg {
+      i == j or start.rack.coats[i].delegation != start.rack.coats[j].delegation
+    }
+  }
+
+  spec before = start.rack.coats
+  spec now = start.after(:swap(a, b)).after(reply).rack.coats
+  claim now[a].delegation != before[a].delegation and now[b].delegation != before[b].delegation
+}
+
+// Lists the pins and then the swaps. Each swap is listed once, with its lower peg first.
+pub fn Position.moves(self) -> List<Move> {
+  claim every move in result { @allows(move) }
+  claim every peg: Peg {
+    if @allows(:pin(peg)) { result.has(:pin(peg)) }
+  }
+
+  claim every a: Peg {
+    every b: Peg {
+      if a < b and @allows(:swap(a, b)) { result.has(:swap(a, b)) }
+    }
+  }
+
+  var found = List<Move>()
+  for peg in 0..peg_count {
+    if @allows(:pin(peg)) { found.push(:pin(peg)) }
+  }
+
+  for (a, b) in @rack.room.pairs {
+    if @allows(:swap(a, b)) { found.push(:swap(a, b)) }
+  }
+
+  found
+}
+
+// A move that completes a majority for the side whose turn it is.
+pub fn Position.winning_move(self) -> Move? {
+  claim if result is some(move) { @wins_by(move) }
+  claim every move: Move {
+    if @wins_by(move) { result is not none }
+  }
+
+  @moves().first_where(move => @wins_by(move))
+}
+
+pub fn Position.wins_by(self, move: Move) -> Bool {
+  @allows(move) and @after(move).outcome == :won(@turn)
+}
+
+// Whether the other side could complete a majority at once, if it were their turn.
+pub fn Position.is_under_threat(self) -> Bool {
+  @outcome == :open and Position(@rack, @turn.other(), @moves_left - 1).winning_move() is not none
+}
