@@ -12,6 +12,13 @@ pub const everyone: Group = group_count - 1
 
 pub fn of(pegs: [Peg]) -> Group { matching(peg => pegs.has(peg)) }
 
+// The numbers below `group_count` name every group just once.
+pub fn numbered(number: Int) -> Group {
+  claim if 0 <= number < group_count { result == number }
+
+  u16.wrap(number) & everyone
+}
+
 pub fn matching(is_member: fn(Peg) -> Bool) -> Group {
   claim every peg: Peg { has(result, peg) == is_member(peg) }
 

@@ -125,6 +125,7 @@ fn Room.around(self, pegs: Group) -> Group {
 // them.
 pub fn Room.reach(self, start: Peg, members: Group) -> Group {
   require has(members, start)
+  claim terminates
   claim has(result, start) and is_within(result, members) and @is_connected(result)
   claim every other: Group {
     if overlaps(other, result) and is_within(other, members) and @is_connected(other) {
@@ -135,8 +136,9 @@ pub fn Room.reach(self, start: Peg, members: Group) -> Group {
   var reached = only(start)
   loop {
     invariant has(reached, start) and is_within(reached, members) and @is_connected(reached)
+    decreases group.group_count - Int(reached)
 
-    wider = common(@around(reached), members)
+    wider = union(reached, common(@around(reached), members))
     if wider == reached { return reached }
     reached = wider
   }

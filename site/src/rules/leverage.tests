@@ -1,0 +1,35 @@
+import ./helpers { plainly_carries, rack_of, random_rack }
+
+test "a delegation with a majority of its own tips everything, and nobody else tips anything" {
+  rack = rack_of([1, 1, 1, 12, 1, 1, 1, 1, 1, 1, 1, 1])
+  expect in_cloakroom(rack) == [0, 0, 0, 2048, 0, 0, 0, 0, 0, 0, 0, 0]
+  expect on_paper(rack) == in_cloakroom(rack)
+}
+
+test "among twelve equals, each tips the 462 coalitions of exactly six others" {
+  expect on_paper(rack_of([1; 12])) == List.filled(12, 462)
+}
+
+test "on paper, one vote between two giants is worth as much as either" {
+  rack = rack_of([49, 1, 49, 0, 0, 0, 0, 0, 0, 0, 0, 0])
+  expect on_paper(rack) == [1024, 1024, 1024, 0, 0, 0, 0, 0, 0, 0, 0, 0]
+}
+
+test "one vote in the middle of the hall outweighs nine in its corner" {
+  counts = in_cloakroom(rack_of([9, 9, 9, 9, 9, 1, 9, 9, 9, 9, 9, 9]))
+  expect counts[5] > counts[0]
+}
+
+test "leverage agrees with a plain count of the coalitions" {
+  peg = each(0..12)
+  rack = random_rack(u32(peg))
+  var coalitions: List<List<Int>> = [[]]
+  for other in 0..12 {
+    if other != peg { coalitions += coalitions.map(members => members + [other]) }
+  }
+
+  expect coalitions.size == coalitions_of_others
+  expect in_cloakroom(rack)[peg] == coalitions.count(
+    members => not plainly_carries(rack, members) and plainly_carries(rack, members + [peg])
+  )
+}
