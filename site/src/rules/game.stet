@@ -1,0 +1,34 @@
+// A whole game, kept as every position that it has been through.
+import ./position { Move, Position, Refusal }
+
+pub type Game { pub readonly positions: List<Position> }
+  claim @positions.size > 0
+  // No handler can break a rule, since each position follows from the last by a move that it
+  // allows.
+  claim every step in 1..@positions.size { follows(@positions[step], @positions[step - 1]) }
+
+spec fn follows(later: Position, earlier: Position) -> Bool {
+  later.last_move is some(move) and earlier.allows(move) and later == earlier.after(move)
+}
+
+pub fn Game.new(take start: Position) -> Game { Game { positions: [start] } }
+
+pub fn Game.moves_made(self) -> Size { @positions.size - 1 }
+
+pub fn Game.now(self) -> read Position { @positions[@moves_made()] }
+
+pub fn Game.moves(self) -> List<Move> { @positions[1..].filter_map(position => position.last_move) }
+
+// Makes the move, or else says why not.
+pub fn Game.play(edit self, move: Move) -> Refusal? {
+  claim result == (old self).now().refusal(move)
+  claim if result is none {
+    @moves_made() == (old self).moves_made() + 1 and @now().last_move == move
+  } else {
+    identical(self, old self)
+  }
+
+  if @now().refusal(move) is some(refusal) { return refusal }
+  @positions.push(@now().after(move))
+  none
+}
