@@ -26,7 +26,7 @@ table plan(summit: Summit) -> List<Text> {
 table votes(summit: Summit) -> List<u8> {
   :hotel => [19, 18, 14, 13, 9, 8, 6, 5, 3, 2, 2, 1]
   :opera => [30, 29, 28, 3, 2, 2, 1, 1, 1, 1, 1, 1]
-  :lodge => [38, 38, 5, 4, 4, 3, 2, 2, 1, 1, 1, 1]
+  :lodge => [35, 35, 9, 6, 5, 3, 2, 1, 1, 1, 1, 1]
   :ferry => [34, 10, 9, 8, 8, 7, 6, 6, 5, 4, 2, 1]
 }
 

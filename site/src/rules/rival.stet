@@ -1,0 +1,32 @@
+// The fixers that the page can play.
+import ./group { Peg, all_pegs }
+import ./leverage
+import ./position { Move, Position }
+import ./search
+
+// Foresight is counted in single moves, beginning with the rival's own.
+pub table Rival | foresight: Int {
+  intern        | 1
+  attache       | 2
+  baroness      | 4
+}
+
+// Returns none if the game is over.
+pub fn Rival.choose(self, position: Position) -> Move? {
+  claim if result is some(move) { position.allows(move) }
+
+  // Every rival completes a majority whenever any move would.
+  claim every move: Move {
+    if position.wins_by(move) { result is some(chosen) and position.wins_by(chosen) }
+  }
+
+  if position.winning_move() is some(move) { return move }
+  if self == :intern and top_target(position) is some(peg) { return :pin(peg) }
+  search.best_move(position, @foresight)
+}
+
+// The undecided coat that tips the most coalitions.
+fn top_target(position: Position) -> Peg? {
+  tips = leverage.in_cloakroom(position.rack)
+  all_pegs.filter(peg => position.allows(:pin(peg))).max_by(peg => tips[peg])
+}

@@ -1,0 +1,66 @@
+import ./game { Game }
+import ./helpers { rack_of }
+import ./position { Outcome }
+import ./summit { Summit, moves_until_bell }
+
+const votes: List<u8> = [30, 20, 1, 9, 5, 5, 5, 5, 5, 5, 5, 5]
+
+fn rose_to_move(ribbons: Text) -> Position { Position(rack_of(votes, ribbons), :rose, 20) }
+
+fn duel(summit: Summit, seed: u32, gold: Rival, rose: Rival) -> Outcome {
+  var game = Game(Position(summit.deal(seed), :gold, moves_until_bell))
+  loop {
+    rival = if game.now().turn == :gold { gold } else { rose }
+    move = rival.choose(game.now()) else return game.now().outcome
+    _ = game.play(move)
+  }
+}
+
+test "every rival completes a majority with a single vote, when bigger coats are free" {
+  rival = each(Rival.intern, :attache, :baroness)
+  expect rival.choose(rose_to_move("RR.. GG.. ....")) == Move.pin(2)
+}
+
+test "every rival completes a majority by a swap" {
+  rival = each(Rival.intern, :attache, :baroness)
+  expect rival.choose(rose_to_move("RRGR GG.. ....")) == Move.swap(2, 3)
+}
+
+test "among equal votes, every rival picks a target by its leverage" {
+  rival = each(Rival.intern, :attache, :baroness)
+  position = Position(rack_of([5; 12]), :rose, 20)
+  tips = leverage.in_cloakroom(position.rack)
+  expect rival.choose(position) is some(:pin(peg)) and tips[peg] == tips.max()
+}
+
+test "the attaché and the baroness block a majority that they can see coming" {
+  rival = each(Rival.attache, :baroness)
+  var game = Game(rose_to_move("GG.. RR.. ...."))
+  move = rival.choose(game.now()) else panic("there are moves to make")
+  expect game.play(move) is none
+  expect game.now().winning_move() is none
+}
+
+test "a rival always has a move until the game is over" (summit: Summit, seed: u32) {
+  set_time_limit(120s)
+  expect duel(summit, seed, :attache, :intern) != :open
+}
+
+// Opening is such an advantage that one game shows little, so each deal is played both ways round.
+test "each rival wins a match against the one below" {
+  set_time_limit(120s)
+  (better, worse) = each((Rival.attache, Rival.intern), (Rival.baroness, Rival.attache))
+  var lead = 0
+  for seed in 0..6 {
+    lead += gold_margin(duel(:lodge, u32(seed), better, worse))
+    lead -= gold_margin(duel(:lodge, u32(seed), worse, better))
+  }
+
+  expect lead > 0
+}
+
+table gold_margin(outcome: Outcome) -> Int {
+  :won(:gold) => 1
+  :won(:rose) => -1
+  else        => 0
+}

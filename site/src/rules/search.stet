@@ -1,0 +1,101 @@
+// Looks a few moves ahead for a good one, by minimax with alpha-beta pruning.
+import ./group { everyone, peg_count, without }
+import ./leverage
+import ./position { Move, Position }
+import ./rack { Rack, Side }
+
+// Scores are in tenths of a vote.
+const points_per_pinned_vote = 30
+const points_per_joined_vote = 10
+const points_per_reachable_vote = 5
+const points_for_all_leverage = 800
+const points_for_having_the_votes = 400
+const points_for_winning = 100_000
+const beyond_any_score = 2 * points_for_winning
+
+// Returns none only if there's no move to make.
+pub fn best_move(position: Position, foresight: Int) -> Move? {
+  claim if result is some(move) { position.allows(move) }
+
+  prices = price_delegations(position.rack)
+  var best: Move? = none, best_score = -beyond_any_score
+  for move in promising_first(position, prices) {
+    score = -outlook(position.after(move), prices, foresight - 1, -beyond_any_score, -best_score)
+    if score > best_score { (best, best_score) = (move, score) }
+  }
+
+  best
+}
+
+// What a ribbon is worth on each delegation, for its votes and its share of the leverage.
+fn price_delegations(rack: Rack) -> List<Int> {
+  tips = leverage.in_cloakroom(rack)
+  all_tips = max(tips.sum(), 1)
+  var prices = List.filled(peg_count, 0)
+  for peg, coat in rack.coats {
+    prices[Int(coat.delegation)] =
+      Int(coat.votes) * points_per_pinned_vote + tips[peg] * points_for_all_leverage / all_tips
+  }
+
+  prices
+}
+
+// Trying the likeliest moves first lets the search skip more of the others.
+fn promising_first(position: Position, prices: [Int]) -> List<Move> {
+  claim every move in result { position.allows(move) }
+
+  position.moves().sorted_by(move => match move {
+    :pin(peg) => -prices[Int(position.rack.coats[peg].delegation)]
+    :swap(_, _) => 0
+  })
+}
+
+// How good a position is for the side whose turn it is. Only a score between `floor` and `ceiling`
+// could change the choice of move, so one outside them needn't be exact.
+fn outlook(position: Position, prices: [Int], foresight: Int, floor: Int, ceiling: Int) -> Int {
+  match position.outcome {
+    :deadlock => return 0
+    :won(side) => {
+      // Counting the moves left makes a win better the sooner it comes, and a loss the later.
+      score = points_for_winning + position.moves_left
+      return if side == position.turn { score } else { -score }
+    }
+    :open if foresight <= 0 => return estimate(position, prices)
+    :open => {}
+  }
+
+  var best = floor
+  for move in promising_first(position, prices) {
+    best = max(best, -outlook(position.after(move), prices, foresight - 1, -ceiling, -best))
+    if best >= ceiling { return ceiling }
+  }
+
+  best
+}
+
+fn estimate(position: Position, prices: [Int]) -> Int {
+  rack = position.rack
+  side = position.turn
+  standing(rack, side, prices) - standing(rack, side.other(), prices) + forecast(rack, side)
+}
+
+// Who would have the votes to win if the sides took turns to pin the biggest coat that's left.
+fn forecast(rack: Rack, first: Side) -> Int {
+  undecided =
+    rack.coats.filter_map(coat => if coat.ribbon is none { Int(coat.votes) } else { none })
+  var votes = rack.votes(rack.wearing(first))
+  for turn, gained in undecided.sorted_by(it => -it) {
+    if turn % 2 == 0 { votes += gained }
+  }
+
+  if votes >= rack.quota() { return points_for_having_the_votes }
+  if rack.votes(everyone) - votes >= rack.quota() { -points_for_having_the_votes } else { 0 }
+}
+
+fn standing(rack: Rack, side: Side, prices: [Int]) -> Int {
+  pinned =
+    rack.coats.sum(coat => if coat.ribbon == side { prices[Int(coat.delegation)] } else { 0 })
+  joined = rack.votes(rack.bloc(side))
+  reachable = rack.votes(rack.strongest(without(everyone, rack.wearing(side.other()))))
+  pinned + joined * points_per_joined_vote + reachable * points_per_reachable_vote
+}
