@@ -1,0 +1,30 @@
+.page {
+  /* The board is as big as it can be while its tally and buttons still fit in the window. */
+  --board-width: clamp(34rem, (100dvh - 15.5rem) * 4 / 3, 60rem);
+  --dossier-width: 26rem;
+  max-width: calc(var(--board-width) + var(--dossier-width) + 4rem);
+  margin-inline: auto;
+  padding: 1rem 1.25rem;
+  background: none;
+  color: var(--paper);
+}
+
+header { display: flex; flex-wrap: wrap; gap: 0.6rem 1rem; align-items: center; justify-content: space-between }
+h1 { font: 600 clamp(1.6rem, 4vw, 2.1rem) / 1.1 var(--font-heading); letter-spacing: 0 }
+h1 i { color: #e4c27a; font-weight: 400 }
+hgroup p { margin: 0; color: var(--haze) }
+
+main {
+  display: grid;
+  grid-template-columns: minmax(0, 1fr) var(--dossier-width);
+  gap: 1.5rem;
+  align-items: start;
+  margin-top: 0.9rem;
+}
+
+.table { display: grid; grid-template-columns: minmax(0, 1fr); gap: 0.7rem }
+
+@media (max-width: 60rem) {
+  .page { max-width: 46rem; padding: 0.75rem 0.6rem }
+  main { grid-template-columns: minmax(0, 1fr) }
+}

@@ -1,0 +1,24 @@
+// Steps that the page tests share.
+import test_tabs { BrowserTab, css, open_tab }
+
+// Opens a game for two people, with the coats hanging like this:
+//   Arvenia 19    Galdor 6    Elsmark 9    Borduk 18
+//         Kestany 2    Lirrin 1     Hesper 5    Calmora 14
+//   Fenwald 8     Ixmoor 3    Jorvia 2     Drevia 13
+pub fn open_hall() -> BrowserTab { open_tab("/") }
+
+pub fn coat(name: Str) -> Text { css(".peg[aria-label^={name}]") }
+
+pub fn pin(tab: BrowserTab, names: [Text]) {
+  for name in names {
+    tab.click(coat(name))
+    tab.click(coat(name))
+  }
+}
+
+pub fn swap(tab: BrowserTab, first: Str, second: Str) {
+  tab.click(coat(first))
+  tab.click(coat(second))
+}
+
+pub fn on_peg(tab: BrowserTab, peg: Int) -> Text { tab.name_of(css("#peg-{peg}")) }

@@ -1,0 +1,84 @@
+.cloakroom {
+  position: relative;
+  container-type: inline-size;
+  border-radius: 12px;
+  background:
+    radial-gradient(70% 60% at 50% 0, #ffe2a024, transparent),
+    repeating-linear-gradient(90deg, #ffffff06 0 2.5%, transparent 0 5%),
+    var(--wall);
+  box-shadow: inset 0 0 0 1px #ffffff1c, inset 0 0 70px #0007, 0 14px 30px #0005;
+  user-select: none;
+  -webkit-user-select: none;
+}
+
+/* This is the size of a cell in floor_plan.stet, as a share of the wall. */
+.cell { position: absolute; width: 19.05%; height: 31.1%; transform: translate(-50%, -50%) }
+
+.coat {
+  display: flex;
+  flex-direction: column;
+  align-items: center;
+  pointer-events: none;
+  transition: 0.5s cubic-bezier(0.4, 0, 0.2, 1);
+  transition-property: left, top, translate, opacity;
+}
+
+.swing { position: relative; width: 100%; transform-origin: 50% 3%; transition: scale 0.15s }
+.held .swing { scale: 1.07; animation: sway 1.1s ease-in-out infinite alternate }
+
+@keyframes sway {
+  from { rotate: -2deg }
+  to { rotate: 2deg }
+}
+
+.ticket {
+  position: absolute;
+  top: 58%;
+  left: 62%;
+  min-width: 1.6em;
+  padding: 0.5em 0.2em 0.15em;
+  background: radial-gradient(circle at 50% 0.27em, var(--ink) 0.08em, var(--paper) 0.11em);
+  clip-path: polygon(28% 0, 72% 0, 100% 22%, 100% 100%, 0 100%, 0 22%);
+  color: var(--ink);
+  font: 700 max(13px, 2.9cqw) / 1 var(--font-sans);
+  text-align: center;
+  rotate: -6deg;
+}
+
+.name {
+  font: 600 max(11px, 2.15cqw) / 1.15 var(--font-heading);
+  letter-spacing: 0.03em;
+  text-shadow: 0 1px 3px #000;
+}
+
+.gauge { width: 48%; height: max(3px, 0.65cqw); margin-top: 0.3cqw; border-radius: 1em; background: #0007 }
+.gauge span { display: block; height: 100%; border-radius: inherit; background: var(--leverage); transition: width 0.5s }
+
+.peg { padding: 0; border-radius: 2cqw; background: none; opacity: 1; cursor: pointer; -webkit-tap-highlight-color: transparent }
+.peg[aria-disabled="true"] { cursor: default }
+.peg[aria-pressed="true"] { box-shadow: inset 0 0 0 2px var(--paper) }
+
+@media (hover: hover) {
+  .peg:hover:not([aria-disabled="true"]) { background: #ffffff10 }
+}
+
+.offer {
+  position: absolute;
+  top: -3%;
+  left: 50%;
+  display: flex;
+  gap: 0.3em;
+  align-items: center;
+  padding: 0.2em 0.7em;
+  border-radius: 2em;
+  background: var(--paper);
+  box-shadow: 0 2px 8px #0009;
+  color: var(--ink);
+  font-size: max(11px, 1.9cqw);
+  font-weight: 700;
+  white-space: nowrap;
+  translate: -50%;
+}
+
+.offer.pin { background: var(--ribbon) }
+.offer.barred { background: var(--night); color: var(--haze) }
