@@ -1,11 +1,22 @@
 // Steps that the page tests share.
+import json
 import test_tabs { BrowserTab, css, open_tab }
+import ./rules/position { Move }
+import ./rules/sitting { Sitting, first_visit }
+import ./saving { SavedGame }
+
+pub fn open_game(sitting: Sitting, moves: List<Move> = []) -> BrowserTab {
+  tab = open_tab("/")
+  tab.store(:local, "game", json.encode(SavedGame { sitting, moves }))
+  tab.reload()
+  tab
+}
 
 // Opens a game for two people, with the coats hanging like this:
 //   Arvenia 19    Galdor 6    Elsmark 9    Borduk 18
 //         Kestany 2    Lirrin 1     Hesper 5    Calmora 14
 //   Fenwald 8     Ixmoor 3    Jorvia 2     Drevia 13
-pub fn open_hall() -> BrowserTab { open_tab("/") }
+pub fn open_hall() -> BrowserTab { open_game(Sitting { ..first_visit, rival: none }) }
 
 pub fn coat(name: Str) -> Text { css(".peg[aria-label^={name}]") }
 

@@ -3,9 +3,14 @@ import ./rules/game { Game }
 import ./rules/group { Peg }
 import ./rules/leverage
 import ./rules/position { Move, Position, Refusal }
-import ./rules/summit { Summit, moves_until_bell }
+import ./rules/sitting { Sitting }
+import ./saving { SavedGame }
 
-pub var game = Game(Position(Summit.hotel.deal(288), :gold, moves_until_bell))
+// A rival waits this long, so that a person can see their own move land before the reply.
+const thinking_time = 900ms
+
+pub var sitting: Sitting = saving.last_game().sitting
+pub var game: Game = @sitting.replay(saving.last_game().moves)
 
 // The coat that has been picked out, to be pinned or swapped.
 pub var held: Peg? = none
@@ -13,7 +18,16 @@ pub var refusal: Refusal? = none
 
 pub live shown: Position = @game.now()
 pub live tips = leverage.in_cloakroom(@shown.rack)
-pub live can_move = @game.now().outcome == :open
+pub live thinker = @sitting.rival_to_move(@game.now())
+pub live can_move = @game.now().outcome == :open and @thinker is none
+
+task reply {
+  run while @thinker is not none
+  restart on @sitting
+
+  await sleep(thinking_time)
+  if @thinker is some(rival) and rival.choose(@game.now()) is some(move) { attempt(move) }
+}
 
 // The move that a tap on this peg would try.
 pub fn move_to(peg: Peg) -> Move? {
@@ -42,5 +56,7 @@ pub fn let_go() {
 
 fn attempt(move: Move) {
   @refusal = @game.play(move)
-  if @refusal is none { let_go() }
+  if @refusal is not none { return }
+  let_go()
+  saving.keep_game(SavedGame { sitting: @sitting, moves: @game.moves() })
 }

@@ -1,0 +1,66 @@
+import test_tabs { css, open_tab, wait }
+import ./playing { coat, on_peg, open_game, open_hall, pin, swap }
+import ./rules/sitting { first_visit }
+
+with test_tabs
+
+test "the rival replies once, and the board is locked while they think" {
+  tab = open_tab("/")
+  pin(tab, ["Lirrin"])
+  expect tab.is_disabled(coat("Hesper"))
+  tab.fire_event(coat("Hesper"), "click")
+  tab.fire_event(coat("Hesper"), "click")
+  expect tab.count(css(".coat .ribbon")) == 1
+  wait(10s)
+  expect tab.count(css(".coat .ribbon")) == 2 and tab.count(css(".coat .ribbon.side-rose")) == 1
+  expect tab.is_enabled(coat("Hesper"))
+}
+
+test "the rival completes a majority that's left open" {
+  // Rose has Arvenia, Elsmark and Borduk, and only Galdor would join them up.
+  tab = open_game(first_visit, moves: [:pin(8), :pin(0), :pin(9), :pin(2), :pin(10), :pin(3)])
+  pin(tab, ["Drevia"])
+  wait(1s)
+  expect on_peg(tab, 1) == "Galdor, 6 votes, rose"
+  expect tab.is_disabled(coat("Hesper"))
+}
+
+test "a reload keeps the game, and the bar on reversing its last swap" {
+  tab = open_hall()
+  pin(tab, ["Arvenia"])
+  swap(tab, "Arvenia", "Galdor")
+  tab.reload()
+  swap(tab, "Arvenia", "Galdor")
+  expect on_peg(tab, 1) == "Arvenia, 19 votes, gold"
+}
+
+test "a reload while the rival is thinking doesn't cost them their move" {
+  tab = open_tab("/")
+  pin(tab, ["Lirrin"])
+  tab.reload()
+  wait(1s)
+  expect tab.count(css(".coat .ribbon.side-rose")) == 1
+}
+
+test "a saved game stops short at a move that breaks a rule" {
+  tab = open_game(Sitting { ..first_visit, rival: none }, moves: [:pin(0), :swap(0, 11), :pin(1)])
+  expect tab.texts(css(".coat:has(.ribbon) .name")) == ["Arvenia"]
+}
+
+test "a save that can't be read gives a fresh game" {
+  tab = open_tab("/")
+  tab.store(:local, "game", "mothballs")
+  tab.reload()
+  expect on_peg(tab, 5) == "Lirrin, 1 vote, undecided"
+}
+
+test "two tabs whose rivals think at the same time each keep their own game" {
+  first = open_tab("/")
+  second = open_tab("/")
+  pin(first, ["Lirrin"])
+  pin(second, ["Drevia"])
+  wait(5s)
+  expect first.texts(css(".coat:has(.side-gold) .name")) == ["Lirrin"]
+  expect second.texts(css(".coat:has(.side-gold) .name")) == ["Drevia"]
+  expect first.count(css(".coat .ribbon")) == 2 and second.count(css(".coat .ribbon")) == 2
+}
