@@ -1,5 +1,8 @@
+import widgets/tooltips
 import ./session
 import ./views/cloakroom { Cloakroom }
+import ./views/prompt { Prompt }
+import ./views/tally { Tally }
 
 view Page() {
   <div class="page dark" on.keydown.escape={session.let_go()}>
@@ -10,7 +13,12 @@ view Page() {
       </hgroup>
     </header>
     <main>
-      <div class="table"><Cloakroom/></div>
+      <div class="table">
+        <Tally/>
+        <Cloakroom/>
+        <Prompt/>
+      </div>
     </main>
+    <tooltips.Tooltips/>
   </div>
 }

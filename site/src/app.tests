@@ -1,5 +1,5 @@
 import test_tabs { css }
-import ./playing { coat, on_peg, open_hall, pin, swap }
+import ./playing { coat, on_peg, open_hall, pin, prompt, swap }
 
 with test_tabs
 
@@ -58,4 +58,49 @@ test "a side's color joins its neighboring coats and no others" {
   expect tab.count(css(".territory.side-gold line")) == 1
   expect tab.count(css(".territory.side-rose line")) == 0
   expect tab.count(css(".territory.side-rose circle")) == 2
+}
+
+test "the tally tells a side's biggest bloc from all that it has pinned" {
+  tab = open_hall()
+  pin(tab, ["Arvenia", "Borduk", "Galdor", "Fenwald", "Drevia"])
+  expect tab.texts(css(".score b")) == ["25", "18"]
+  expect tab.texts(css(".score small")) == ["joined, of 38 pinned", "joined, of 26 pinned"]
+  expect tab.attribute(css(".bar .joined.side-gold"), "style") == "width: 25%;"
+  expect tab.attribute(css(".bar .pinned.side-rose"), "style") == "width: 26%;"
+  expect tab.texts(css(".bell")) == ["25 moves left"]
+}
+
+test "a bloc of exactly half the votes doesn't win, and one more vote does" {
+  tab = open_hall()
+  pin(tab, ["Borduk", "Fenwald", "Calmora", "Ixmoor", "Drevia", "Kestany", "Hesper"])
+  expect tab.texts(css(".score b")) == ["50", "13"]
+  expect prompt(tab) == "Rose to move. Careful: the other side is one move from a majority."
+  pin(tab, ["Elsmark", "Lirrin"])
+  expect prompt(tab) == "Gold carried the vote."
+}
+
+test "a majority in pieces doesn't win, and each side is told what's left to play for" {
+  tab = open_hall()
+  pin(tab, ["Arvenia", "Calmora", "Borduk", "Elsmark", "Drevia", "Galdor", "Fenwald"])
+  expect prompt(tab)
+    == "Rose to move. You can't reach 51 now. Keep their coats apart until the bell."
+  pin(tab, ["Hesper"])
+  expect prompt(tab) == "Gold to move. You have the votes. Now join them up."
+}
+
+test "a refused swap is explained, and doesn't cost the turn" {
+  tab = open_hall()
+  swap(tab, "Arvenia", "Galdor")
+  swap(tab, "Arvenia", "Galdor")
+  expect prompt(tab) == "Rose to move. Those two were just swapped, and can't go straight back."
+}
+
+test "the bell ends a game after thirty moves" {
+  tab = open_hall()
+  for _ in 0..15 {
+    swap(tab, "Arvenia", "Galdor")
+    swap(tab, "Calmora", "Drevia")
+  }
+
+  expect prompt(tab) == "Deadlock." and tab.is_disabled(coat("Lirrin"))
 }

@@ -33,3 +33,5 @@ pub fn swap(tab: BrowserTab, first: Str, second: Str) {
 }
 
 pub fn on_peg(tab: BrowserTab, peg: Int) -> Text { tab.name_of(css("#peg-{peg}")) }
+
+pub fn prompt(tab: BrowserTab) -> Text { tab.texts(css(".prompt [role=status]")).join("") }

@@ -5,6 +5,7 @@ import ../rules/delegation { Delegation }
 import ../rules/group { Peg, all_pegs }
 import ../rules/rack { Coat }
 import ../session
+import ../words
 import ./coat { CoatDrawing }
 import ./floor_plan { center }
 import ./wall { Wall }
@@ -49,7 +50,7 @@ view PegButton(peg: Peg, coat: Coat) {
   <button
     id="peg-{peg}"
     class="cell peg plain"
-    aria-label="{coat.delegation.title}, {Int(coat.votes).with_noun("vote", "votes")}, {loyalty}"
+    aria-label="{coat.delegation.title}, {words.votes(coat.votes)}, {loyalty}"
     aria-pressed={session.held == peg}
     aria-disabled={not session.can_move}
     style.left="{point.percent_across()}%"

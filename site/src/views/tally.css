@@ -1,0 +1,16 @@
+.tally { display: grid; grid-template-columns: 1fr auto 1fr; gap: 0.3rem; align-items: end }
+p { margin: 0 }
+
+.score { display: flex; gap: 0.5rem; align-items: center; color: var(--ribbon); line-height: 1.15 }
+.score.side-rose { flex-direction: row-reverse; text-align: right }
+.score b { font: 700 clamp(1.5rem, 5vw, 2.2rem) / 1 var(--font-heading); font-variant-numeric: lining-nums }
+.score small { display: block; color: var(--haze); font-size: 0.75rem }
+.quota { color: var(--haze); font-size: 0.75rem; letter-spacing: 0.08em; text-transform: uppercase }
+
+.bar { position: relative; grid-column: 1 / -1; height: 10px; border-radius: 5px; background: #ffffff17 }
+.bar span { position: absolute; height: 100%; border-radius: inherit; transition: width 0.5s }
+.bar .side-gold { left: 0 }
+.bar .side-rose { right: 0 }
+.bar::after { content: ""; position: absolute; inset: -4px calc(50% - 1px); background: var(--paper) }
+.joined { background: var(--ribbon) }
+.pinned { background: repeating-linear-gradient(120deg, var(--ribbon) 0 2px, transparent 0 6px); opacity: 0.7 }

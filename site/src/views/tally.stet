@@ -1,0 +1,41 @@
+// The count of votes, as a bar that each side fills from its own end.
+import ../rules/group { everyone }
+import ../rules/rack { Rack, Side }
+import ../session
+import ../words
+
+pub view Tally() {
+  rack = session.shown.rack
+
+  <section class="tally" aria-label="The count">
+    <Score rack={rack} side={:gold}/>
+    <p class="quota">"{rack.quota()} wins"</p>
+    <Score rack={rack} side={:rose}/>
+    <div class="bar" aria-hidden="true">
+      for side in Side.all {
+        <span
+          class="pinned side-{side.name}"
+          style.width="{percent(rack, rack.wearing(side))}%"
+        ></span>
+        <span
+          class="joined side-{side.name}"
+          style.width="{percent(rack, rack.bloc(side))}%"
+        ></span>
+      }
+    </div>
+  </section>
+}
+
+fn percent(rack: Rack, pegs: group.Group) -> F64 {
+  100.0 * F64(rack.votes(pegs)) / F64(rack.votes(everyone))
+}
+
+view Score(rack: Rack, side: Side) {
+  <p class="score side-{side.name}">
+    <b>"{rack.votes(rack.bloc(side))}"</b>
+    <span>
+      <strong>{words.fixer_name(session.sitting, side)}</strong>
+      <small>"joined, of {rack.votes(rack.wearing(side))} pinned"</small>
+    </span>
+  </p>
+}

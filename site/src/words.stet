@@ -1,0 +1,66 @@
+// What the page says about a game in progress.
+import ./rules/group { Peg, everyone }
+import ./rules/position { Move, Position, Refusal }
+import ./rules/rack { Coat, Rack, Side }
+import ./rules/rival { Rival }
+import ./rules/sitting { Sitting }
+
+pub table rival_name(rival: Rival) -> Str {
+  :intern   => "The Intern"
+  :attache  => "The Attaché"
+  :baroness => "The Baroness"
+}
+
+pub fn fixer_name(sitting: Sitting, side: Side) -> Text {
+  rival = sitting.rival else return side.title
+  if side == :gold { "You" } else { rival_name(rival) }
+}
+
+pub fn votes(count: Int) -> Text { count.with_noun("vote", "votes") }
+
+pub fn name_at(rack: Rack, peg: Peg) -> Text { rack.coats[peg].delegation.title }
+
+pub fn headline(sitting: Sitting, position: Position) -> Text {
+  match position.outcome {
+    :won(side) => "{fixer_name(sitting, side)} carried the vote."
+    :deadlock => "Deadlock."
+    :open if sitting.rival is none => "{position.turn.title} to move."
+    :open if position.turn == :gold => "Your move."
+    :open => "{fixer_name(sitting, :rose)} is counting heads…"
+  }
+}
+
+// What the person whose move it is most needs to know.
+pub fn guidance(position: Position, held: Peg?) -> Text {
+  rack = position.rack
+  if held is some(peg) { return options_for(rack.coats[peg]) }
+  if position.is_under_threat() {
+    return "Careful: the other side is one move from a majority."
+  }
+
+  if 2 * rack.votes(rack.wearing(position.turn.other())) >= rack.votes(everyone) {
+    return "You can't reach {rack.quota()} now. Keep their coats apart until the bell."
+  }
+
+  if rack.is_majority(rack.wearing(position.turn)) {
+    return "You have the votes. Now join them up."
+  }
+
+  "Pick a coat, to pin it or swap it."
+}
+
+fn options_for(coat: Coat) -> Text {
+  name = coat.delegation.title
+  if coat.ribbon is none {
+    "Tap {name} again to pin it, or a neighbor to swap."
+  } else {
+    "Tap a neighbor to swap it with {name}."
+  }
+}
+
+pub table excuse(refusal: Refusal) -> Str {
+  :game_over      => "The vote has been taken."
+  :already_pinned => "That coat already wears a ribbon."
+  :not_neighbors  => "Only coats that hang side by side can be swapped."
+  :reverses_swap  => "Those two were just swapped, and can't go straight back."
+}
