@@ -20,16 +20,18 @@ pub fn open_hall() -> BrowserTab { open_game(Sitting { ..first_visit, rival: non
 
 pub fn coat(name: Str) -> Text { css(".peg[aria-label^={name}]") }
 
+// These two use the keyboard, since a click might begin a drag, which only a real browser can
+// follow.
 pub fn pin(tab: BrowserTab, names: [Text]) {
   for name in names {
-    tab.click(coat(name))
-    tab.click(coat(name))
+    tab.press_in(coat(name), "enter")
+    tab.press_in(coat(name), "enter")
   }
 }
 
 pub fn swap(tab: BrowserTab, first: Str, second: Str) {
-  tab.click(coat(first))
-  tab.click(coat(second))
+  tab.press_in(coat(first), "enter")
+  tab.press_in(coat(second), "enter")
 }
 
 pub fn on_peg(tab: BrowserTab, peg: Int) -> Text { tab.name_of(css("#peg-{peg}")) }

@@ -44,6 +44,15 @@ pub fn tap(peg: Peg) {
   }
 }
 
+// A drag can only swap. Dropped anywhere but on a neighbor, the coat goes back to its peg.
+pub fn drop_on(target: Peg?) {
+  if target is some(peg) and move_to(peg) is some(:swap(from, to)) {
+    attempt(:swap(from, to))
+  } else {
+    let_go()
+  }
+}
+
 pub fn hold(peg: Peg) {
   let_go()
   if @can_move { @held = peg }

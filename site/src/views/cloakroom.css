@@ -23,6 +23,7 @@
   transition-property: left, top, translate, opacity;
 }
 
+.dragged { z-index: 1; transition: none }
 .swing { position: relative; width: 100%; transform-origin: 50% 3%; transition: scale 0.15s }
 .held .swing { scale: 1.07; animation: sway 1.1s ease-in-out infinite alternate }
 

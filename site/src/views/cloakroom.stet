@@ -1,6 +1,8 @@
 // The board. Its buttons stay with the pegs, so that the focus keeps its place, while the pictures
 // of the coats slide about beneath them.
 import icons { Icon }
+import page
+import extra/sortable/dragging { Point }
 import ../rules/delegation { Delegation }
 import ../rules/group { Peg, all_pegs }
 import ../rules/rack { Coat }
@@ -10,26 +12,69 @@ import ./coat { CoatDrawing }
 import ./floor_plan { center }
 import ./wall { Wall }
 
+const at_rest = Point { x: 0.0, y: 0.0 }
+
 pub view Cloakroom() {
+  var grabbed_at = at_rest
+
+  live drag =
+    dragging.drag<Peg>(on.lift: session.hold(value), on.drop: drop(), on.cancel: session.let_go())
+  live pull: Point? = if @drag.is_lifted {
+    Point { x: @drag.pointer.x - @grabbed_at.x, y: @drag.pointer.y - @grabbed_at.y }
+  } else {
+    none
+  }
+
+  fn grab(peg: Peg, event: PointerEvent) {
+    if session.can_move and @drag.begin(peg, event.handle) {
+      @grabbed_at = Point { x: event.client_x, y: event.client_y }
+    }
+  }
+
+  // A drop on the coat's own peg is followed by a click, so an unsteady click still picks it out.
+  fn drop() { session.drop_on(peg_under(@drag.pointer)) }
+
   rack = session.shown.rack
 
-  <div class="cloakroom" role="group" aria-label="The cloakroom">
+  <div
+    class="cloakroom"
+    role="group"
+    aria-label="The cloakroom"
+    on.touchmove={if @drag.is_lifted { event.prevent_default() }}
+  >
     <div class="wall" role="presentation" on.click={session.let_go()}><Wall rack={rack}/></div>
     for delegation in Delegation.all {
       peg = rack.coats.find_where(coat => coat.delegation == delegation) else continue
-      <HangingCoat peg={peg} coat={rack.coats[peg]}/>
+      <HangingCoat
+        peg={peg}
+        coat={rack.coats[peg]}
+        pull={if session.held == peg { @pull } else { none }}
+      />
     }
-    for peg in all_pegs { <PegButton peg={peg} coat={rack.coats[peg]}/> }
+    for peg in all_pegs {
+      <PegButton peg={peg} coat={rack.coats[peg]} on.pointerdown={grab(peg, event)}/>
+    }
   </div>
 }
 
-view HangingCoat(peg: Peg, coat: Coat) {
+fn peg_under(pointer: Point) -> Peg? {
+  all_pegs.first_where(peg => {
+    box = page.rect("#peg-{peg}") else return false
+    box.x <= pointer.x < box.x + box.width and box.y <= pointer.y < box.y + box.height
+  })
+}
+
+// `pull` is how far the coat has been dragged from its peg, in pixels.
+view HangingCoat(peg: Peg, coat: Coat, pull: Point?) {
+  offset = pull else at_rest
   point = center(session.shown.rack.room, peg)
   most_tips = max(session.tips.max() else 0, 1)
 
   <div
     class="cell coat"
     class.held={session.held == peg}
+    class.dragged={pull is not none}
+    style.translate="{offset.x}px {offset.y}px"
     aria-hidden="true"
     style.left="{point.percent_across()}%"
     style.top="{point.percent_down()}%"
@@ -43,7 +88,7 @@ view HangingCoat(peg: Peg, coat: Coat) {
   </div>
 }
 
-view PegButton(peg: Peg, coat: Coat) {
+view PegButton(peg: Peg, coat: Coat, ...button) {
   point = center(session.shown.rack.room, peg)
   loyalty = coat.ribbon?.name else "undecided"
 
@@ -56,6 +101,7 @@ view PegButton(peg: Peg, coat: Coat) {
     style.left="{point.percent_across()}%"
     style.top="{point.percent_down()}%"
     on.click={session.tap(peg)}
+    ...
   >
     <Offer peg={peg}/>
   </button>

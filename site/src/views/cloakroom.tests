@@ -1,0 +1,50 @@
+import test_tabs { css, wait }
+import ../playing { coat, on_peg, open_hall, prompt }
+
+with test_tabs
+
+const nothing_has_happened = "Gold to move. Pick a coat, to pin it or swap it."
+
+test "dragging a coat onto a neighbor swaps them, and each picture ends up on its new peg" {
+  tab = open_hall()
+  tab.drag(coat("Lirrin"), coat("Hesper"))
+  wait(1s)
+  expect on_peg(tab, 6) == "Lirrin, 1 vote, undecided"
+  expect prompt(tab) == "Rose to move. Pick a coat, to pin it or swap it."
+  pictures = tab.bounding_boxes(css(".coat"))
+  expect pictures[Int(Delegation.lirrin)] == tab.bounding_box(css("#peg-6"))
+  expect pictures[Int(Delegation.hesper)] == tab.bounding_box(css("#peg-5"))
+}
+
+test "a coat that's dropped too far away goes back" {
+  tab = open_hall()
+  tab.drag(coat("Arvenia"), each(coat("Drevia"), css("h1")))
+  expect prompt(tab) == nothing_has_happened
+}
+
+test "a drag that wanders back to its own peg picks the coat out, and doesn't pin it" {
+  tab = open_hall()
+  tab.point_at(coat("Lirrin"), 20.0, 40.0)
+  tab.pointer_down()
+  tab.point_at(coat("Lirrin"), 60.0, 60.0)
+  expect tab.count(css(".dragged")) == 1
+  tab.pointer_up()
+  expect prompt(tab) == "Gold to move. Tap Lirrin again to pin it, or a neighbor to swap."
+}
+
+test "Escape calls off a drag" {
+  tab = open_hall()
+  tab.point_at(coat("Lirrin"), 40.0, 40.0)
+  tab.pointer_down()
+  tab.point_at(coat("Hesper"), 40.0, 40.0)
+  tab.press("escape")
+  tab.pointer_up()
+  expect prompt(tab) == nothing_has_happened
+}
+
+test "the keyboard can pin and swap" {
+  tab = open_hall()
+  tab.focus(coat("Arvenia"))
+  for key in ["enter", "enter", "enter", "tab", "enter"] { tab.press(key) }
+  expect on_peg(tab, 1) == "Arvenia, 19 votes, gold"
+}
