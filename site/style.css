@@ -20,6 +20,14 @@ body {
   color: var(--paper);
 }
 
+.paper {
+  --leverage: #14756b;
+  --faded-ink: #665c4b;
+  --border: #e0d4b8;
+  background: var(--paper);
+  color: var(--ink);
+}
+
 /* Whatever belongs to a side takes its colors from these. */
 .side-gold { --ribbon: #ffcb47; --ribbon-shade: #94650a }
 .side-rose { --ribbon: #f56ba1; --ribbon-shade: #a31d55 }

@@ -1,6 +1,7 @@
 import widgets/tooltips
 import ./session
 import ./views/cloakroom { Cloakroom }
+import ./views/dossier { Dossier }
 import ./views/prompt { Prompt }
 import ./views/tally { Tally }
 
@@ -18,6 +19,7 @@ view Page() {
         <Cloakroom/>
         <Prompt/>
       </div>
+      <aside><Dossier/></aside>
     </main>
     <tooltips.Tooltips/>
   </div>

@@ -1,7 +1,7 @@
 // The game that's being played, and everything that a player can do to it.
 import ./rules/game { Game }
 import ./rules/group { Peg }
-import ./rules/leverage
+import ./rules/standing { rank_delegations }
 import ./rules/position { Move, Position, Refusal }
 import ./rules/sitting { Sitting }
 import ./saving { SavedGame }
@@ -17,7 +17,8 @@ pub var held: Peg? = none
 pub var refusal: Refusal? = none
 
 pub live shown: Position = @game.now()
-pub live tips = leverage.in_cloakroom(@shown.rack)
+pub live standings = rank_delegations(@shown.rack)
+pub live most_tips = @standings.map(it => it.tips).max() else 0
 pub live thinker = @sitting.rival_to_move(@game.now())
 pub live can_move = @game.now().outcome == :open and @thinker is none
 

@@ -64,3 +64,14 @@ pub table excuse(refusal: Refusal) -> Str {
   :not_neighbors  => "Only coats that hang side by side can be swapped."
   :reverses_swap  => "Those two were just swapped, and can't go straight back."
 }
+
+// The line in the minutes for the move that led to this position.
+pub fn minute(sitting: Sitting, position: Position) -> Text {
+  who = fixer_name(sitting, position.turn.other())
+  match position.last_move {
+    some(:pin(peg)) => "{who} pinned {name_at(position.rack, peg)}."
+    some(:swap(a, b)) =>
+      "{who} swapped {name_at(position.rack, b)} and {name_at(position.rack, a)}."
+    none => "The delegates hung up their coats."
+  }
+}

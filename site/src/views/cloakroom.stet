@@ -3,7 +3,7 @@
 import icons { Icon }
 import page
 import extra/sortable/dragging { Point }
-import ../rules/delegation { Delegation }
+import ../rules/standing { Standing, percent }
 import ../rules/group { Peg, all_pegs }
 import ../rules/rack { Coat }
 import ../session
@@ -43,13 +43,10 @@ pub view Cloakroom() {
     on.touchmove={if @drag.is_lifted { event.prevent_default() }}
   >
     <div class="wall" role="presentation" on.click={session.let_go()}><Wall rack={rack}/></div>
-    for delegation in Delegation.all {
-      peg = rack.coats.find_where(coat => coat.delegation == delegation) else continue
-      <HangingCoat
-        peg={peg}
-        coat={rack.coats[peg]}
-        pull={if session.held == peg { @pull } else { none }}
-      />
+    // The standings are in the order of the votes, which no move changes, so a slide is never cut
+    // short.
+    for entry in session.standings key entry.coat.delegation {
+      <HangingCoat entry={entry} pull={if session.held == entry.peg { @pull } else { none }}/>
     }
     for peg in all_pegs {
       <PegButton peg={peg} coat={rack.coats[peg]} on.pointerdown={grab(peg, event)}/>
@@ -65,10 +62,10 @@ fn peg_under(pointer: Point) -> Peg? {
 }
 
 // `pull` is how far the coat has been dragged from its peg, in pixels.
-view HangingCoat(peg: Peg, coat: Coat, pull: Point?) {
+view HangingCoat(entry: Standing, pull: Point?) {
+  (peg, coat) = (entry.peg, entry.coat)
   offset = pull else at_rest
   point = center(session.shown.rack.room, peg)
-  most_tips = max(session.tips.max() else 0, 1)
 
   <div
     class="cell coat"
@@ -84,7 +81,9 @@ view HangingCoat(peg: Peg, coat: Coat, pull: Point?) {
       <b class="ticket">"{coat.votes}"</b>
     </div>
     <span class="name">{coat.delegation.title}</span>
-    <span class="gauge"><span style.width="{100 * session.tips[peg] / most_tips}%"></span></span>
+    <span class="gauge">
+      <span style.width="{percent(entry.tips, session.most_tips).round_to(1)}%"></span>
+    </span>
   </div>
 }
 

@@ -1,4 +1,5 @@
 import test_tabs { css, wait }
+import ../rules/delegation { Delegation }
 import ../playing { coat, on_peg, open_hall, prompt }
 
 with test_tabs

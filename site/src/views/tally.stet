@@ -1,5 +1,6 @@
 // The count of votes, as a bar that each side fills from its own end.
-import ../rules/group { everyone }
+import ../rules/group { Group, everyone }
+import ../rules/standing { percent }
 import ../rules/rack { Rack, Side }
 import ../session
 import ../words
@@ -15,20 +16,15 @@ pub view Tally() {
       for side in Side.all {
         <span
           class="pinned side-{side.name}"
-          style.width="{percent(rack, rack.wearing(side))}%"
+          style.width="{share(rack, rack.wearing(side))}%"
         ></span>
-        <span
-          class="joined side-{side.name}"
-          style.width="{percent(rack, rack.bloc(side))}%"
-        ></span>
+        <span class="joined side-{side.name}" style.width="{share(rack, rack.bloc(side))}%"></span>
       }
     </div>
   </section>
 }
 
-fn percent(rack: Rack, pegs: group.Group) -> F64 {
-  100.0 * F64(rack.votes(pegs)) / F64(rack.votes(everyone))
-}
+fn share(rack: Rack, pegs: Group) -> F64 { percent(rack.votes(pegs), rack.votes(everyone)) }
 
 view Score(rack: Rack, side: Side) {
   <p class="score side-{side.name}">

@@ -1,0 +1,44 @@
+// Each delegation's votes beside its leverage, for the table and the chart.
+import ./group { Peg, all_pegs, everyone, has, only, without }
+import ./leverage
+import ./rack { Coat, Rack, Side }
+
+// The shares are percents, each of which adds up to 100 over the dozen.
+pub data Standing {
+  peg: Peg,
+  coat: Coat,
+  tips: Int,
+  vote_share: F64,
+  leverage_share: F64,
+  paper_share: F64,
+}
+
+// They're listed from the most votes to the fewest.
+pub fn rank_delegations(rack: Rack) -> List<Standing> {
+  tips = leverage.in_cloakroom(rack)
+  paper_tips = leverage.on_paper(rack)
+  found = all_pegs.map(peg => Standing {
+    peg,
+    coat: rack.coats[peg],
+    tips: tips[peg],
+    vote_share: percent(rack.coats[peg].votes, rack.votes(everyone)),
+    leverage_share: percent(tips[peg], tips.sum()),
+    paper_share: percent(paper_tips[peg], paper_tips.sum()),
+  })
+
+  found.sorted_by(it => (-Int(it.coat.votes), Int(it.coat.delegation)))
+}
+
+pub fn percent(part: Int, whole: Int) -> F64 { 100.0 * F64(part) / F64(whole) }
+
+// How many times its share of the votes a delegation's share of the leverage is.
+pub fn Standing.punch(self) -> F64 { @leverage_share / @vote_share }
+
+// The smallest delegation that a winning side couldn't have done without.
+pub fn linchpin(rack: Rack, side: Side) -> Peg? {
+  bloc = rack.bloc(side)
+  needed = all_pegs.filter(
+    peg => has(bloc, peg) and not rack.is_majority(rack.strongest(without(bloc, only(peg))))
+  )
+  needed.min_by(peg => rack.coats[peg].votes)
+}
