@@ -19,7 +19,10 @@ view Page() {
         <Cloakroom/>
         <Prompt/>
       </div>
-      <aside><Dossier/></aside>
+      <aside>
+        // The key turns the dossier back to its first tab when the chart is ready.
+        <Dossier key={session.is_over}/>
+      </aside>
     </main>
     <tooltips.Tooltips/>
   </div>

@@ -76,7 +76,8 @@ test "a bloc of exactly half the votes doesn't win, and one more vote does" {
   expect tab.texts(css(".score b")) == ["50", "13"]
   expect prompt(tab) == "Rose to move. Careful: the other side is one move from a majority."
   pin(tab, ["Elsmark", "Lirrin"])
-  expect prompt(tab) == "Gold carried the vote."
+  expect prompt(tab)
+    == "Gold carried the vote. 51 votes in one bloc, and it all hung on Lirrin, with 1."
 }
 
 test "a majority in pieces doesn't win, and each side is told what's left to play for" {
@@ -102,5 +103,6 @@ test "the bell ends a game after thirty moves" {
     swap(tab, "Calmora", "Drevia")
   }
 
-  expect prompt(tab) == "Deadlock." and tab.is_disabled(coat("Lirrin"))
+  expect prompt(tab) == "Deadlock. The bell rang before anyone joined up a majority."
+  expect tab.is_visible(css(".chart")) and tab.is_disabled(coat("Lirrin"))
 }

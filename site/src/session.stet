@@ -16,11 +16,16 @@ pub var game: Game = @sitting.replay(saving.last_game().moves)
 pub var held: Peg? = none
 pub var refusal: Refusal? = none
 
-pub live shown: Position = @game.now()
+// Once a game is over, the page can show how it stood after any number of moves.
+var reviewed_step: Int? = none
+
+pub live is_over = @game.now().outcome != :open
+pub live step: Int = @reviewed_step else @game.moves_made()
+pub live shown: Position = @game.positions[@step]
 pub live standings = rank_delegations(@shown.rack)
 pub live most_tips = @standings.map(it => it.tips).max() else 0
 pub live thinker = @sitting.rival_to_move(@game.now())
-pub live can_move = @game.now().outcome == :open and @thinker is none
+pub live can_move = not @is_over and @thinker is none
 
 task reply {
   run while @thinker is not none
@@ -62,6 +67,10 @@ pub fn hold(peg: Peg) {
 pub fn let_go() {
   @held = none
   @refusal = none
+}
+
+pub fn review(moves_made: Int) {
+  if @is_over { @reviewed_step = moves_made.clamp(0, @game.moves_made()) }
 }
 
 fn attempt(move: Move) {

@@ -4,6 +4,7 @@ import ./rules/position { Move, Position, Refusal }
 import ./rules/rack { Coat, Rack, Side }
 import ./rules/rival { Rival }
 import ./rules/sitting { Sitting }
+import ./rules/standing { Standing, linchpin }
 
 pub table rival_name(rival: Rival) -> Str {
   :intern   => "The Intern"
@@ -74,4 +75,21 @@ pub fn minute(sitting: Sitting, position: Position) -> Text {
       "{who} swapped {name_at(position.rack, b)} and {name_at(position.rack, a)}."
     none => "The delegates hung up their coats."
   }
+}
+
+// How a finished game was decided.
+pub fn verdict(position: Position) -> Text {
+  rack = position.rack
+  :won(side) = position.outcome else return "The bell rang before anyone joined up a majority."
+  count = "{rack.votes(rack.bloc(side))} votes in one bloc"
+  peg = linchpin(rack, side) else return "{count}."
+  "{count}, and it all hung on {name_at(rack, peg)}, with {rack.coats[peg].votes}."
+}
+
+// Names the delegations whose leverage is furthest above and below their votes.
+pub fn finding(standings: [Standing]) -> Text {
+  most = standings.max_by(it => it.punch()) else return ""
+  least = standings.min_by(it => it.punch()) else return ""
+  "{most.coat.delegation.title} had {most.vote_share.to_fixed(0)}% of the votes and {most.leverage_share.to_fixed(1)}% of the leverage. "
+    + "{least.coat.delegation.title} turned {least.vote_share.to_fixed(0)}% of the votes into just {least.leverage_share.to_fixed(1)}%."
 }

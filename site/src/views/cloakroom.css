@@ -20,9 +20,10 @@
   align-items: center;
   pointer-events: none;
   transition: 0.5s cubic-bezier(0.4, 0, 0.2, 1);
-  transition-property: left, top, translate, opacity;
+  transition-property: left, top, translate, filter;
 }
 
+.outvoted { filter: brightness(0.55) saturate(0.7) }
 .dragged { z-index: 1; transition: none }
 .swing { position: relative; width: 100%; transform-origin: 50% 3%; transition: scale 0.15s }
 .held .swing { scale: 1.07; animation: sway 1.1s ease-in-out infinite alternate }

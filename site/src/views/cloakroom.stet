@@ -3,8 +3,8 @@
 import icons { Icon }
 import page
 import extra/sortable/dragging { Point }
-import ../rules/standing { Standing, percent }
-import ../rules/group { Peg, all_pegs }
+import ../rules/standing { Standing, linchpin, percent }
+import ../rules/group { Peg, all_pegs, has }
 import ../rules/rack { Coat }
 import ../session
 import ../words
@@ -64,12 +64,15 @@ fn peg_under(pointer: Point) -> Peg? {
 // `pull` is how far the coat has been dragged from its peg, in pixels.
 view HangingCoat(entry: Standing, pull: Point?) {
   (peg, coat) = (entry.peg, entry.coat)
+  rack = session.shown.rack
+  winner = rack.winner()
   offset = pull else at_rest
-  point = center(session.shown.rack.room, peg)
+  point = center(rack.room, peg)
 
   <div
     class="cell coat"
     class.held={session.held == peg}
+    class.outvoted={winner is some(side) and not has(rack.bloc(side), peg)}
     class.dragged={pull is not none}
     style.translate="{offset.x}px {offset.y}px"
     aria-hidden="true"
@@ -79,6 +82,9 @@ view HangingCoat(entry: Standing, pull: Point?) {
     <div class="swing">
       <CoatDrawing coat={coat}/>
       <b class="ticket">"{coat.votes}"</b>
+      if winner is some(side) and linchpin(rack, side) == peg {
+        <span class="offer pin side-{side.name}"><Icon name={icons.crown}/>"Kingmaker"</span>
+      }
     </div>
     <span class="name">{coat.delegation.title}</span>
     <span class="gauge">

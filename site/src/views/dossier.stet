@@ -1,6 +1,7 @@
 // The sheet of paper beside the board.
 import widgets/tabs
 import ../session
+import ./debrief { Debrief }
 import ./ledger { Ledger }
 import ./minutes { Minutes }
 
@@ -25,6 +26,7 @@ pub view Dossier() {
     </tabs.Tabs>
     <tabs.Panel id="dossier">
       match @section {
+        :leverage if session.is_over => <Debrief/>
         :leverage => <Ledger/>
         :minutes => <Minutes/>
       }

@@ -4,10 +4,17 @@ import ../session
 import ../words
 
 pub view Prompt() {
+  live headline: Text = if session.step < session.game.moves_made() {
+    "Move {session.step} of {session.game.moves_made()}."
+  } else {
+    words.headline(session.sitting, session.shown)
+  }
+
   live detail: Text = match session.refusal {
     some(refusal) => words.excuse(refusal)
     none if session.can_move => words.guidance(session.shown, session.held)
-    none => ""
+    none if session.shown.outcome != :open => words.verdict(session.shown)
+    none => words.minute(session.sitting, session.shown)
   }
 
   live is_urgent =
@@ -15,7 +22,7 @@ pub view Prompt() {
 
   <div class="prompt" class.urgent={@is_urgent}>
     <p role="status">
-      <strong>{words.headline(session.sitting, session.shown)}</strong>
+      <strong>{@headline}</strong>
       " "
       <span>{@detail}</span>
     </p>
