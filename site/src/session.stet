@@ -3,6 +3,7 @@ import ./rules/game { Game }
 import ./rules/group { Peg }
 import ./rules/standing { rank_delegations }
 import ./rules/position { Move, Position, Refusal }
+import ./rules/rival { Rival }
 import ./rules/sitting { Sitting }
 import ./saving { SavedGame }
 
@@ -15,6 +16,7 @@ pub var game: Game = @sitting.replay(saving.last_game().moves)
 // The coat that has been picked out, to be pinned or swapped.
 pub var held: Peg? = none
 pub var refusal: Refusal? = none
+pub var hint: Move? = none
 
 // Once a game is over, the page can show how it stood after any number of moves.
 var reviewed_step: Int? = none
@@ -26,6 +28,7 @@ pub live standings = rank_delegations(@shown.rack)
 pub live most_tips = @standings.map(it => it.tips).max() else 0
 pub live thinker = @sitting.rival_to_move(@game.now())
 pub live can_move = not @is_over and @thinker is none
+pub live can_undo = @sitting.undo_point(@game) is not none
 
 task reply {
   run while @thinker is not none
@@ -67,15 +70,38 @@ pub fn hold(peg: Peg) {
 pub fn let_go() {
   @held = none
   @refusal = none
+  @hint = none
 }
 
 pub fn review(moves_made: Int) {
   if @is_over { @reviewed_step = moves_made.clamp(0, @game.moves_made()) }
 }
 
+// A hint is what the strongest rival would do.
+pub fn ask_for_hint() {
+  if not @can_move { return }
+  move = Rival.baroness.choose(@game.now()) else return
+  match move {
+    :pin(peg) | :swap(peg, _) => hold(peg)
+  }
+
+  @hint = move
+}
+
+pub fn undo() {
+  kept = @sitting.undo_point(@game) else return
+  @game = @sitting.replay(@game.moves()[..kept])
+  settle()
+}
+
 fn attempt(move: Move) {
   @refusal = @game.play(move)
-  if @refusal is not none { return }
+  if @refusal is none { settle() }
+}
+
+// This follows every change to the game.
+fn settle() {
   let_go()
+  @reviewed_step = none
   saving.keep_game(SavedGame { sitting: @sitting, moves: @game.moves() })
 }

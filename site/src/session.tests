@@ -1,5 +1,5 @@
 import test_tabs { css, open_tab, wait }
-import ./playing { coat, on_peg, open_game, open_hall, pin, swap }
+import ./playing { coat, on_peg, open_game, open_hall, pin, prompt, swap }
 import ./rules/sitting { first_visit }
 
 with test_tabs
@@ -63,4 +63,46 @@ test "two tabs whose rivals think at the same time each keep their own game" {
   expect first.texts(css(".coat:has(.side-gold) .name")) == ["Lirrin"]
   expect second.texts(css(".coat:has(.side-gold) .name")) == ["Drevia"]
   expect first.count(css(".coat .ribbon")) == 2 and second.count(css(".coat .ribbon")) == 2
+}
+
+test "Undo takes back a move together with the rival's reply" {
+  tab = open_tab("/")
+  expect tab.is_disabled("Undo")
+  pin(tab, ["Lirrin"])
+  wait(1s)
+  pin(tab, ["Ixmoor"])
+  wait(1s)
+  tab.click("Undo")
+  wait(5s)
+  expect tab.texts(css(".bell")) == ["28 moves left"]
+  expect on_peg(tab, 9) == "Ixmoor, 3 votes, undecided"
+}
+
+test "Undo while the rival is thinking calls off their reply" {
+  tab = open_tab("/")
+  pin(tab, ["Lirrin"])
+  wait(500ms)
+  tab.click("Undo")
+  wait(5s)
+  expect tab.count(css(".coat .ribbon")) == 0
+}
+
+test "a rival's opening move can't be undone" {
+  tab = open_game(Sitting { ..first_visit, opener: :rose })
+  wait(1s)
+  expect tab.count(css(".coat .ribbon.side-rose")) == 1 and tab.is_disabled("Undo")
+}
+
+test "a hint names the winning move and picks out its coat, and Undo in a replay reopens the game" {
+  tab = open_hall()
+  pin(tab, ["Arvenia", "Fenwald", "Elsmark", "Ixmoor", "Borduk", "Jorvia"])
+  tab.click("Hint")
+  expect prompt(tab) == "Gold to move. The attendant whispers: pin Galdor."
+  tab.press_in(coat("Galdor"), "enter")
+  expect tab.is_visible(css(".chart")) and tab.is_disabled("Hint")
+  tab.type("Replay", "2")
+  tab.type("Replay", "7")
+  tab.click("Undo")
+  expect prompt(tab) == "Gold to move. Pick a coat, to pin it or swap it."
+  expect tab.count(css(".coat .ribbon")) == 6
 }

@@ -59,6 +59,13 @@ fn options_for(coat: Coat) -> Text {
   }
 }
 
+pub fn advice(rack: Rack, move: Move) -> Text {
+  match move {
+    :pin(peg) => "The attendant whispers: pin {name_at(rack, peg)}."
+    :swap(a, b) => "The attendant whispers: swap {name_at(rack, a)} with {name_at(rack, b)}."
+  }
+}
+
 pub table excuse(refusal: Refusal) -> Str {
   :game_over      => "The vote has been taken."
   :already_pinned => "That coat already wears a ribbon."

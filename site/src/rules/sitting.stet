@@ -25,3 +25,8 @@ pub fn Sitting.replay(self, moves: [Move]) -> Game {
 
   game
 }
+
+// How many moves Undo leaves: all that came before a person's latest one.
+pub fn Sitting.undo_point(self, game: Game) -> Size? {
+  game.positions[..game.moves_made()].find_last_where(position => @rival_to_move(position) is none)
+}

@@ -3,8 +3,8 @@
   gap: 0.8rem;
   align-items: center;
   justify-content: space-between;
-  min-height: 2.9rem;
-  padding: 0.3rem 0.9rem;
+  min-height: 3.4rem;
+  padding: 0.3rem 0.5rem 0.3rem 0.9rem;
   border-radius: 10px;
   background: #ffffff12;
   transition: background 0.3s;
@@ -13,10 +13,11 @@
 .urgent { background: #7a2c22 }
 p { margin: 0; font-size: 0.95rem; line-height: 1.3 }
 strong { margin-right: 0.2em; font: 700 1.2rem var(--font-heading) }
-.bell { display: flex; flex: none; gap: 0.35rem; align-items: center; font-size: 0.85rem; opacity: 0.85 }
+.buttons { display: flex; flex: none; gap: 0.2rem }
 
 @media (max-width: 40rem) {
-  .prompt { min-height: 4.6rem }
+  .prompt { flex-direction: column; gap: 0; align-items: stretch; padding: 0.6rem 0.8rem }
+  .buttons { justify-content: end }
   strong { display: block }
-  p { font-size: 0.85rem }
+  p { min-height: 3.9rem }
 }

@@ -12,6 +12,7 @@ pub view Prompt() {
 
   live detail: Text = match session.refusal {
     some(refusal) => words.excuse(refusal)
+    none if session.hint is some(move) => words.advice(session.shown.rack, move)
     none if session.can_move => words.guidance(session.shown, session.held)
     none if session.shown.outcome != :open => words.verdict(session.shown)
     none => words.minute(session.sitting, session.shown)
@@ -26,12 +27,17 @@ pub view Prompt() {
       " "
       <span>{@detail}</span>
     </p>
-    <p
-      class="bell"
-      data-tip="The bell rings after this many more moves, and the summit ends in deadlock."
-    >
-      <Icon name={icons.bell}/>
-      "{Int(session.shown.moves_left).with_noun("move", "moves")} left"
-    </p>
+    <Buttons/>
+  </div>
+}
+
+view Buttons() {
+  <div class="buttons">
+    <button class="ghost" disabled={not session.can_undo} on.click={session.undo()}>
+      <Icon name={icons.undo_2}/>"Undo"
+    </button>
+    <button class="ghost" disabled={not session.can_move} on.click={session.ask_for_hint()}>
+      <Icon name={icons.lightbulb}/>"Hint"
+    </button>
   </div>
 }

@@ -5,7 +5,9 @@ p { margin: 0 }
 .score.side-rose { flex-direction: row-reverse; text-align: right }
 .score b { font: 700 clamp(1.5rem, 5vw, 2.2rem) / 1 var(--font-heading); font-variant-numeric: lining-nums }
 .score small { display: block; color: var(--haze); font-size: 0.75rem }
-.quota { color: var(--haze); font-size: 0.75rem; letter-spacing: 0.08em; text-transform: uppercase }
+.terms { color: var(--haze); font-size: 0.8rem; line-height: 1.3; text-align: center }
+.bell { display: flex; gap: 0.3rem; align-items: center }
+.quota { color: var(--paper); font-weight: 700 }
 
 .bar { position: relative; grid-column: 1 / -1; height: 10px; border-radius: 5px; background: #ffffff17 }
 .bar span { position: absolute; height: 100%; border-radius: inherit; transition: width 0.5s }

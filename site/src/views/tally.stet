@@ -1,4 +1,5 @@
 // The count of votes, as a bar that each side fills from its own end.
+import icons { Icon }
 import ../rules/group { Group, everyone }
 import ../rules/standing { percent }
 import ../rules/rack { Rack, Side }
@@ -10,7 +11,16 @@ pub view Tally() {
 
   <section class="tally" aria-label="The count">
     <Score rack={rack} side={:gold}/>
-    <p class="quota">"{rack.quota()} wins"</p>
+    <div class="terms">
+      <p
+        class="bell"
+        data-tip="When the moves run out, the bell rings and the summit ends in deadlock."
+      >
+        <Icon name={icons.bell}/>
+        "{Int(session.shown.moves_left).with_noun("move", "moves")} left"
+      </p>
+      <p class="quota">"{rack.quota()} wins"</p>
+    </div>
     <Score rack={rack} side={:rose}/>
     <div class="bar" aria-hidden="true">
       for side in Side.all {
