@@ -22,7 +22,7 @@ main {
   margin-top: 0.9rem;
 }
 
-.table { display: grid; grid-template-columns: minmax(0, 1fr); gap: 0.7rem }
+.table, aside { display: grid; grid-template-columns: minmax(0, 1fr); gap: 0.7rem }
 
 @media (max-width: 60rem) {
   .page { max-width: 46rem; padding: 0.75rem 0.6rem }

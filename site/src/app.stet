@@ -2,6 +2,7 @@ import widgets/tooltips
 import ./session
 import ./views/cloakroom { Cloakroom }
 import ./views/dossier { Dossier }
+import ./views/portrait { RivalCard }
 import ./views/prompt { Prompt }
 import ./views/tally { Tally }
 
@@ -20,6 +21,8 @@ view Page() {
         <Prompt/>
       </div>
       <aside>
+        if session.sitting.rival is some(rival) { <RivalCard rival={rival}/> }
+
         // The key turns the dossier back to its first tab when the chart is ready.
         <Dossier key={session.is_over}/>
       </aside>

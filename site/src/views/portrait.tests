@@ -1,0 +1,18 @@
+import test_tabs { css, wait }
+import ../playing { open_game, pin, swap }
+import ../rules/sitting { Sitting, first_visit }
+
+with test_tabs
+
+test "the intern targets leverage and not votes, and says how much the target has" {
+  tab = open_game(Sitting { ..first_visit, rival: :intern })
+  expect tab.texts(css("q")) == ["It's my first summit. I've brought a spreadsheet!"]
+  pin(tab, ["Borduk"])
+  wait(1s)
+  boast = "Elsmark is mine. It has 9 votes, and could tip 523 coalitions."
+  expect tab.texts(css("q")) == [boast]
+
+  // The remark is about the rival's own move, so it outlasts a swap that changes the count.
+  swap(tab, "Lirrin", "Galdor")
+  expect tab.texts(css("q")) == [boast]
+}
