@@ -28,6 +28,12 @@ body {
   color: var(--ink);
 }
 
+dialog.paper { display: block; width: min(44rem, 100vw - 1rem); max-width: none }
+dialog.paper::backdrop { background: #050b0fb8 }
+dialog.paper h2 { margin: 0; font: 700 1.6rem / 1.2 var(--font-heading) }
+dialog.paper footer { display: flex; gap: 0.5rem; justify-content: end; margin-top: 1rem; background: none }
+.choices { display: grid; grid-template-columns: repeat(auto-fill, minmax(min(17rem, 100%), 1fr)); gap: 0.5rem; margin: 0 }
+
 /* Whatever belongs to a side takes its colors from these. */
 .side-gold { --ribbon: #ffcb47; --ribbon-shade: #94650a }
 .side-rose { --ribbon: #f56ba1; --ribbon-shade: #a31d55 }

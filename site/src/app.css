@@ -14,6 +14,10 @@ h1 { font: 600 clamp(1.6rem, 4vw, 2.1rem) / 1.1 var(--font-heading); letter-spac
 h1 i { color: #e4c27a; font-weight: 400 }
 hgroup p { margin: 0; color: var(--haze) }
 
+nav { display: flex; gap: 0.4rem }
+nav button { border-color: #ffffff30; background: #ffffff0d }
+nav button:hover { background: #ffffff24 }
+
 main {
   display: grid;
   grid-template-columns: minmax(0, 1fr) var(--dossier-width);

@@ -2,14 +2,31 @@
 import json { Json }
 import storage
 import ./rules/position { Move }
+import ./rules/rival { Rival }
 import ./rules/sitting { Sitting, first_visit }
+import ./rules/summit { Summit }
 
 pub data SavedGame { sitting: Sitting, moves: List<Move> = [] }
 pub SavedGame is Json
 
+data Win { summit: Summit, rival: Rival, moves: Int }
+data Honors { wins: List<Win> = [] }
+Honors is Json
+
+live honors_slot = storage.slot("honors", Honors {})
 live game_slot = storage.slot("game", SavedGame { sitting: first_visit })
 
 // Each tab plays its own game, and the next visit resumes whichever moved last.
 pub fn last_game() -> SavedGame { @game_slot.value }
 
 pub fn keep_game(saved: SavedGame) { @game_slot.set(saved) }
+
+pub fn quickest_win(summit: Summit, rival: Rival) -> Int? {
+  wins = @honors_slot.value.wins.filter(win => win.summit == summit and win.rival == rival)
+  wins.map(win => win.moves).min()
+}
+
+pub fn keep_win(summit: Summit, rival: Rival, moves: Int) {
+  if quickest_win(summit, rival) is some(record) and record <= moves { return }
+  @honors_slot.change(it => it.wins.push(Win { summit, rival, moves }))
+}

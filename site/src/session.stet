@@ -5,6 +5,8 @@ import ./rules/standing { rank_delegations }
 import ./rules/position { Move, Position, Refusal }
 import ./rules/rival { Rival }
 import ./rules/sitting { Sitting }
+import ./rules/rack { Side }
+import ./rules/summit { Summit }
 import ./saving { SavedGame }
 
 // A rival waits this long, so that a person can see their own move land before the reply.
@@ -36,6 +38,22 @@ task reply {
 
   await sleep(thinking_time)
   if @thinker is some(rival) and rival.choose(@game.now()) is some(move) { attempt(move) }
+}
+
+pub fn convene(summit: Summit, rival: Rival?, opener: Side) {
+  begin(Sitting { summit, seed: u32(Random.below(u32.max_value())), rival, opener })
+}
+
+// Opening is an advantage, so two people take turns at it.
+pub fn play_again() {
+  opener = if @sitting.rival is none { @sitting.opener.other() } else { @sitting.opener }
+  convene(@sitting.summit, @sitting.rival, opener)
+}
+
+fn begin(next: Sitting) {
+  @sitting = next
+  @game = next.replay([])
+  settle()
 }
 
 // The move that a tap on this peg would try.
@@ -96,7 +114,11 @@ pub fn undo() {
 
 fn attempt(move: Move) {
   @refusal = @game.play(move)
-  if @refusal is none { settle() }
+  if @refusal is not none { return }
+  settle()
+  if @game.now().outcome == :won(:gold) and @sitting.rival is some(rival) {
+    saving.keep_win(@sitting.summit, rival, @game.moves_made())
+  }
 }
 
 // This follows every change to the game.

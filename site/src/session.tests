@@ -99,7 +99,7 @@ test "a hint names the winning move and picks out its coat, and Undo in a replay
   tab.click("Hint")
   expect prompt(tab) == "Gold to move. The attendant whispers: pin Galdor."
   tab.press_in(coat("Galdor"), "enter")
-  expect tab.is_visible(css(".chart")) and tab.is_disabled("Hint")
+  expect tab.is_visible(css(".chart")) and not tab.is_visible("Hint")
   tab.type("Replay", "2")
   tab.type("Replay", "7")
   tab.click("Undo")

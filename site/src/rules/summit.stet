@@ -30,6 +30,8 @@ table votes(summit: Summit) -> List<u8> {
   :ferry => [34, 10, 9, 8, 8, 7, 6, 6, 5, 4, 2, 1]
 }
 
+pub fn Summit.room(self) -> Room { Room(plan(self)) }
+
 // The delegates hang up their coats in the order that the seed gives.
 pub fn Summit.deal(self, seed: u32) -> Rack {
   shares = votes(self)
@@ -40,5 +42,5 @@ pub fn Summit.deal(self, seed: u32) -> Rack {
 
   var dice = random.new(seed)
   dice.shuffle(edit coats)
-  Rack { room: Frozen.of(Room(plan(self))), coats }
+  Rack { room: Frozen.of(@room()), coats }
 }

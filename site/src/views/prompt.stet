@@ -36,8 +36,12 @@ view Buttons() {
     <button class="ghost" disabled={not session.can_undo} on.click={session.undo()}>
       <Icon name={icons.undo_2}/>"Undo"
     </button>
-    <button class="ghost" disabled={not session.can_move} on.click={session.ask_for_hint()}>
-      <Icon name={icons.lightbulb}/>"Hint"
-    </button>
+    if session.is_over {
+      <button class="primary" on.click={session.play_again()}>"Play again"</button>
+    } else {
+      <button class="ghost" disabled={not session.can_move} on.click={session.ask_for_hint()}>
+        <Icon name={icons.lightbulb}/>"Hint"
+      </button>
+    }
   </div>
 }

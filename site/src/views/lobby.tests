@@ -1,0 +1,71 @@
+import test_tabs { BrowserTab, css, open_tab, wait }
+import ../playing { on_peg, open_game, open_hall, pin, prompt }
+import ../rules/position { Move }
+import ../rules/sitting { Sitting, first_visit }
+
+with test_tabs
+
+// After these, Gold wins by pinning Galdor.
+const nearly_won: List<Move> = [:pin(0), :pin(8), :pin(2), :pin(9), :pin(3), :pin(10)]
+
+fn choose(tab: BrowserTab, title: Str) { tab.click(css(".choice strong", text: title)) }
+
+test "the lobby starts the summit that was chosen, and the rival can open it" {
+  tab = open_hall()
+  pin(tab, ["Lirrin"])
+  tab.click("New summit")
+  choose(tab, "The Alpine Standoff")
+  choose(tab, "The Baroness")
+  tab.click("Let them move first, which is a big head start")
+  tab.click("Hang up the coats")
+  expect prompt(tab) == "The Baroness is counting heads… The delegates hung up their coats."
+  expect tab.texts(css(".ticket")).join(" ") == "35 35 9 6 5 3 2 1 1 1 1 1"
+  wait(5s)
+  expect tab.texts(css(".bell")) == ["29 moves left"] and tab.count(css(".coat .side-gold")) == 0
+}
+
+test "leaving the lobby leaves the game alone" {
+  tab = open_hall()
+  pin(tab, ["Lirrin"])
+  tab.click("New summit")
+  choose(tab, "The Night Ferry Talks")
+  tab.click("Cancel")
+  expect on_peg(tab, 5) == "Lirrin, 1 vote, gold"
+}
+
+test "a rival who was thinking doesn't move in the next summit" {
+  tab = open_tab("/")
+  pin(tab, ["Lirrin"])
+  tab.click("New summit")
+  tab.click("Hang up the coats")
+  wait(5s)
+  expect tab.texts(css(".bell")) == ["30 moves left"]
+}
+
+test "the quickest win is remembered, for that summit and rival alone" {
+  pin(open_game(first_visit, moves: nearly_won), ["Galdor"])
+  tab = open_game(first_visit, moves: nearly_won + [Move.pin(11), Move.pin(4)])
+  pin(tab, ["Galdor"])
+  tab.click("New summit")
+  expect tab.texts(css(".honor")) == ["Beaten here in 7 moves"]
+  expect tab.texts(css(".choice:has(.honor) strong")) == ["The Attaché"]
+  choose(tab, "The Opera Compromise")
+  expect tab.count(css(".honor")) == 0
+}
+
+test "a loss earns nothing" {
+  tab = open_game(Sitting { ..first_visit, opener: :rose }, moves: nearly_won)
+  wait(1s)
+  expect prompt(tab)
+    == "The Attaché carried the vote. 52 votes in one bloc, and it all hung on Galdor, with 6."
+  tab.click("New summit")
+  expect tab.count(css(".honor")) == 0
+}
+
+test "friends who play again take turns to open" {
+  tab = open_game(Sitting { ..first_visit, rival: none }, moves: nearly_won)
+  pin(tab, ["Galdor"])
+  tab.click("Play again")
+  expect prompt(tab) == "Rose to move. Pick a coat, to pin it or swap it."
+  expect tab.count(css(".coat .ribbon")) == 0
+}
