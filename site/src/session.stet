@@ -3,7 +3,7 @@ import ./rules/game { Game }
 import ./rules/group { Peg }
 import ./rules/standing { rank_delegations }
 import ./rules/position { Move, Position, Refusal }
-import ./rules/rival { Rival }
+import ./rules/rival { Rival, advise }
 import ./rules/sitting { Sitting }
 import ./rules/rack { Side }
 import ./rules/summit { Summit }
@@ -95,10 +95,9 @@ pub fn review(moves_made: Int) {
   if @is_over { @reviewed_step = moves_made.clamp(0, @game.moves_made()) }
 }
 
-// A hint is what the strongest rival would do.
 pub fn ask_for_hint() {
   if not @can_move { return }
-  move = Rival.baroness.choose(@game.now()) else return
+  move = advise(@game.now()) else return
   match move {
     :pin(peg) | :swap(peg, _) => hold(peg)
   }

@@ -30,3 +30,13 @@ fn top_target(position: Position) -> Peg? {
   tips = leverage.in_cloakroom(position.rack)
   all_pegs.filter(peg => position.allows(:pin(peg))).max_by(peg => tips[peg])
 }
+
+// A hint is the baroness's choice. If one more move of foresight would reach the bell, it takes
+// that too.
+pub fn advise(position: Position) -> Move? {
+  if position.moves_left == Rival.baroness.foresight + 1 {
+    return search.best_move(position, position.moves_left)
+  }
+
+  Rival.baroness.choose(position)
+}

@@ -1,7 +1,6 @@
 // The summits that can be played. Each has 100 votes, so a vote is also a percent.
 import random
 import ./delegation { Delegation }
-import ./group { peg_count }
 import ./rack { Coat, Rack }
 import ./room { Room }
 
@@ -32,14 +31,14 @@ table votes(summit: Summit) -> List<u8> {
 
 pub fn Summit.room(self) -> Room { Room(plan(self)) }
 
+pub fn Summit.coats(self) -> List<Coat> {
+  shares = votes(self)
+  Delegation.all.map(delegation => Coat { delegation, votes: shares[Int(delegation)] })
+}
+
 // The delegates hang up their coats in the order that the seed gives.
 pub fn Summit.deal(self, seed: u32) -> Rack {
-  shares = votes(self)
-  var coats = List.filled_by(peg_count, rank => Coat {
-    delegation: Delegation.all[rank],
-    votes: shares[rank],
-  })
-
+  var coats = @coats()
   var dice = random.new(seed)
   dice.shuffle(edit coats)
   Rack { room: Frozen.of(@room()), coats }
