@@ -5,10 +5,13 @@ import ./views/dossier { Dossier }
 import ./views/lobby { Lobby }
 import ./views/portrait { RivalCard }
 import ./views/prompt { Prompt }
+import ./views/puzzle_book { PuzzleBook }
 import ./views/tally { Tally }
 
+type Overlay = lobby | puzzles
+
 view Page() {
-  var is_in_lobby = false
+  var overlay: Overlay? = none
 
   <div class="page dark" on.keydown.escape={session.let_go()}>
     <header>
@@ -17,7 +20,8 @@ view Page() {
         <p>"Delegates talk only to the coats beside theirs. Connect 51 of the 100 votes."</p>
       </hgroup>
       <nav>
-        <button on.click={@is_in_lobby = true}>"New summit"</button>
+        <button on.click={@overlay = :puzzles}>"Puzzles"</button>
+        <button on.click={@overlay = :lobby}>"New summit"</button>
       </nav>
     </header>
     <main>
@@ -33,7 +37,11 @@ view Page() {
         <Dossier key={session.is_over}/>
       </aside>
     </main>
-    if @is_in_lobby { <Lobby on.close={@is_in_lobby = false}/> }
+    match @overlay {
+      some(:lobby) => <Lobby on.close={@overlay = none}/>
+      some(:puzzles) => <PuzzleBook on.close={@overlay = none}/>
+      none => {}
+    }
     <tooltips.Tooltips/>
   </div>
 }

@@ -2,6 +2,7 @@
 import json { Json }
 import storage
 import ./rules/position { Move }
+import ./rules/puzzle { Puzzle }
 import ./rules/rival { Rival }
 import ./rules/sitting { Sitting, first_visit }
 import ./rules/summit { Summit }
@@ -10,7 +11,7 @@ pub data SavedGame { sitting: Sitting, moves: List<Move> = [] }
 pub SavedGame is Json
 
 data Win { summit: Summit, rival: Rival, moves: Int }
-data Honors { wins: List<Win> = [] }
+data Honors { wins: List<Win> = [], solved: List<Puzzle> = [] }
 Honors is Json
 
 live honors_slot = storage.slot("honors", Honors {})
@@ -29,4 +30,10 @@ pub fn quickest_win(summit: Summit, rival: Rival) -> Int? {
 pub fn keep_win(summit: Summit, rival: Rival, moves: Int) {
   if quickest_win(summit, rival) is some(record) and record <= moves { return }
   @honors_slot.change(it => it.wins.push(Win { summit, rival, moves }))
+}
+
+pub fn is_solved(puzzle: Puzzle) -> Bool { @honors_slot.value.solved.has(puzzle) }
+
+pub fn keep_solved(puzzle: Puzzle) {
+  if not is_solved(puzzle) { @honors_slot.change(it => it.solved.push(puzzle)) }
 }

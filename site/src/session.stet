@@ -4,7 +4,8 @@ import ./rules/group { Peg }
 import ./rules/standing { rank_delegations }
 import ./rules/position { Move, Position, Refusal }
 import ./rules/rival { Rival, advise }
-import ./rules/sitting { Sitting }
+import ./rules/sitting { Sitting, for_puzzle }
+import ./rules/puzzle { Puzzle }
 import ./rules/rack { Side }
 import ./rules/summit { Summit }
 import ./saving { SavedGame }
@@ -41,13 +42,15 @@ task reply {
 }
 
 pub fn convene(summit: Summit, rival: Rival?, opener: Side) {
-  begin(Sitting { summit, seed: u32(Random.below(u32.max_value())), rival, opener })
+  begin(Sitting { scene: :summit(summit, u32(Random.below(u32.max_value()))), rival, opener })
 }
+
+pub fn pose(puzzle: Puzzle) { begin(for_puzzle(puzzle)) }
 
 // Opening is an advantage, so two people take turns at it.
 pub fn play_again() {
   opener = if @sitting.rival is none { @sitting.opener.other() } else { @sitting.opener }
-  convene(@sitting.summit, @sitting.rival, opener)
+  convene(@sitting.summit(), @sitting.rival, opener)
 }
 
 fn begin(next: Sitting) {
@@ -115,8 +118,14 @@ fn attempt(move: Move) {
   @refusal = @game.play(move)
   if @refusal is not none { return }
   settle()
-  if @game.now().outcome == :won(:gold) and @sitting.rival is some(rival) {
-    saving.keep_win(@sitting.summit, rival, @game.moves_made())
+  if @game.now().outcome == :won(:gold) { record_win() }
+}
+
+fn record_win() {
+  beaten = @sitting.rival else return
+  match @sitting.scene {
+    :summit(summit, _) => saving.keep_win(summit, beaten, @game.moves_made())
+    :puzzle(puzzle) => saving.keep_solved(puzzle)
   }
 }
 

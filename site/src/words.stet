@@ -32,9 +32,10 @@ pub fn headline(sitting: Sitting, position: Position) -> Text {
 }
 
 // What the person whose move it is most needs to know.
-pub fn guidance(position: Position, held: Peg?) -> Text {
+pub fn guidance(sitting: Sitting, position: Position, held: Peg?) -> Text {
   rack = position.rack
   if held is some(peg) { return options_for(rack.coats[peg]) }
+  if sitting.scene is :puzzle(_) { return challenge(position.moves_left.ceil_div(2)) }
   if position.is_under_threat() {
     return "Careful: the other side is one move from a majority."
   }
@@ -48,6 +49,10 @@ pub fn guidance(position: Position, held: Peg?) -> Text {
   }
 
   "Pick a coat, to pin it or swap it."
+}
+
+pub fn challenge(turns: Int) -> Text {
+  if turns == 1 { "Win with a single move." } else { "Win in {turns} moves of your own." }
 }
 
 fn options_for(coat: Coat) -> Text {

@@ -14,6 +14,8 @@ pub fn Side.other(self) -> Side {
 
 pub data Coat { delegation: Delegation, votes: u8, ribbon: Side? = none }
 
+pub fn Coat.loyalty(self) -> Text { @ribbon?.name else "undecided" }
+
 // There's a coat for each peg, in the pegs' order.
 pub data Rack { room: Frozen<Room>, coats: List<Coat> } where coats.size == peg_count
 

@@ -51,7 +51,7 @@ view Row(entry: Standing, scale: F64, top: F64) {
     data-tip={markup.attribute_text(summary)}
   >
     <rect class="band" width={width} height={row_height}/>
-    <circle class="loyalty side-{entry.coat.ribbon?.name else "undecided"}" cx="7" cy="13" r="5"/>
+    <circle class="loyalty side-{entry.coat.loyalty()}" cx="7" cy="13" r="5"/>
     <text class="name" x="18" y="18">{name}</text>
     <g transform="translate({plot_left} 0)">
       <rect class="votes" y="4" height="8" width={(scale * entry.vote_share).round_to(1)}/>

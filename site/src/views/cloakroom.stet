@@ -95,12 +95,11 @@ view HangingCoat(entry: Standing, pull: Point?) {
 
 view PegButton(peg: Peg, coat: Coat, ...button) {
   point = center(session.shown.rack.room, peg)
-  loyalty = coat.ribbon?.name else "undecided"
 
   <button
     id="peg-{peg}"
     class="cell peg plain"
-    aria-label="{coat.delegation.title}, {words.votes(coat.votes)}, {loyalty}"
+    aria-label="{coat.delegation.title}, {words.votes(coat.votes)}, {coat.loyalty()}"
     aria-pressed={session.held == peg}
     aria-disabled={not session.can_move}
     style.left="{point.percent_across()}%"

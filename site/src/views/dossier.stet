@@ -14,7 +14,7 @@ pub view Dossier() {
   var section = Section.leverage
 
   <section class="dossier paper light" aria-labelledby="dossier-title">
-    <h2 id="dossier-title">{session.sitting.summit.title}</h2>
+    <h2 id="dossier-title">{session.sitting.title()}</h2>
     <tabs.Tabs
       id="dossier"
       aria-label="Dossier"

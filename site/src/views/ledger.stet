@@ -11,7 +11,7 @@ Entry is fields.Fields
 pub view Ledger() {
   live entries = session.standings.map(it => Entry {
     name: it.coat.delegation.title,
-    loyalty: it.coat.ribbon?.name else "undecided",
+    loyalty: it.coat.loyalty(),
     votes: it.coat.votes,
     tips: it.tips,
   })

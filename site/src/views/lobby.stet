@@ -1,19 +1,17 @@
 // The dialog that sets up a new summit.
-import icons { Icon }
 import widgets/dialog
 import ../banter
-import ../rules/group { all_pegs }
 import ../rules/rack { Side }
 import ../rules/rival { Rival }
 import ../rules/summit { Summit }
 import ../saving
 import ../session
 import ../words
-import ./floor_plan { center }
+import ./choice { Choice, Thumbnail }
 import ./portrait { Portrait }
 
 pub view Lobby(on.close) {
-  var summit = session.sitting.summit
+  var summit = session.sitting.summit()
   var rival = session.sitting.rival
   var rose_opens = session.sitting.opener == :rose
 
@@ -33,7 +31,7 @@ pub view Lobby(on.close) {
           aria-pressed={@summit == choice}
           on.click={@summit = choice}
         >
-          <Thumbnail summit={choice}/>
+          <Thumbnail rack={choice.deal(0)}/>
         </Choice>
       }
     </div>
@@ -72,29 +70,4 @@ pub view Lobby(on.close) {
 
 fn record(summit: Summit, rival: Rival) -> Text? {
   saving.quickest_win(summit, rival).map(moves => "Beaten here in {moves} moves")
-}
-
-// A card to choose, whose picture is its child.
-pub view Choice(title: Str, detail: Str, honor: Text? = none, children: view(), ...button) {
-  <button class="choice plain" ...>
-    children()
-    <span>
-      <strong>{title}</strong>
-      <small>{detail}</small>
-      if honor is some(text) {
-        <small class="honor"><Icon name={icons.award}/>{text}</small>
-      }
-    </span>
-  </button>
-}
-
-view Thumbnail(summit: Summit) {
-  room = summit.room()
-
-  <svg class="thumbnail" viewBox="0 0 {floor_plan.width} {floor_plan.height}" aria-hidden="true">
-    for peg in all_pegs {
-      point = center(room, peg)
-      <circle cx={point.x} cy={point.y} r="58"/>
-    }
-  </svg>
 }

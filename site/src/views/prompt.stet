@@ -13,7 +13,7 @@ pub view Prompt() {
   live detail: Text = match session.refusal {
     some(refusal) => words.excuse(refusal)
     none if session.hint is some(move) => words.advice(session.shown.rack, move)
-    none if session.can_move => words.guidance(session.shown, session.held)
+    none if session.can_move => words.guidance(session.sitting, session.shown, session.held)
     none if session.shown.outcome != :open => words.verdict(session.shown)
     none => words.minute(session.sitting, session.shown)
   }
@@ -37,11 +37,24 @@ view Buttons() {
       <Icon name={icons.undo_2}/>"Undo"
     </button>
     if session.is_over {
-      <button class="primary" on.click={session.play_again()}>"Play again"</button>
+      <WhatNext/>
     } else {
       <button class="ghost" disabled={not session.can_move} on.click={session.ask_for_hint()}>
         <Icon name={icons.lightbulb}/>"Hint"
       </button>
     }
   </div>
+}
+
+view WhatNext() {
+  match session.sitting.scene {
+    :summit(_, _) => <button class="primary" on.click={session.play_again()}>"Play again"</button>
+    :puzzle(puzzle) if session.game.now().outcome != :won(:gold) => {
+      <button class="primary" on.click={session.pose(puzzle)}>"Try again"</button>
+    }
+    :puzzle(puzzle) if puzzle.next() is some(next) => {
+      <button class="primary" on.click={session.pose(next)}>"Next puzzle"</button>
+    }
+    :puzzle(_) => <button class="primary" on.click={session.play_again()}>"Play a summit"</button>
+  }
 }

@@ -1,0 +1,33 @@
+import test_tabs { css, open_tab, wait }
+import ../playing { open_game, pin, prompt, swap }
+import ../rules/sitting
+
+with test_tabs
+
+test "a failed puzzle can be tried again, and a solved one is marked and leads to the next" {
+  tab = open_tab("/")
+  tab.click("Puzzles")
+  tab.click(css("strong", text: "The Missing Handshake"))
+  expect prompt(tab) == "Your move. Win with a single move."
+  pin(tab, ["Galdor"])
+  tab.click("Try again")
+  pin(tab, ["Lirrin"])
+  tab.click("Next puzzle")
+  expect tab.texts(css("h2")) == ["Musical Chairs"]
+  tab.click("Puzzles")
+  expect tab.texts(css(".choice:has(.honor) strong")) == ["The Missing Handshake"]
+  tab.click("Close")
+
+  // A puzzle doesn't count as beating the baroness at a summit.
+  tab.click("New summit")
+  expect tab.count(css(".honor")) == 0
+}
+
+test "the baroness defends a puzzle, whose challenge counts down" {
+  tab = open_game(sitting.for_puzzle(:small_change))
+  expect prompt(tab) == "Your move. Win in 3 moves of your own."
+  swap(tab, "Jorvia", "Kestany")
+  wait(1s)
+  tab.reload()
+  expect prompt(tab) == "Your move. Win in 2 moves of your own."
+}
