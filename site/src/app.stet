@@ -1,5 +1,6 @@
 import widgets/tooltips
 import ./session
+import ./views/briefing { Briefing }
 import ./views/cloakroom { Cloakroom }
 import ./views/dossier { Dossier }
 import ./views/lobby { Lobby }
@@ -8,7 +9,7 @@ import ./views/prompt { Prompt }
 import ./views/puzzle_book { PuzzleBook }
 import ./views/tally { Tally }
 
-type Overlay = lobby | puzzles
+type Overlay = briefing | lobby | puzzles
 
 view Page() {
   var overlay: Overlay? = none
@@ -20,6 +21,7 @@ view Page() {
         <p>"Delegates talk only to the coats beside theirs. Connect 51 of the 100 votes."</p>
       </hgroup>
       <nav>
+        <button on.click={@overlay = :briefing}>"How to play"</button>
         <button on.click={@overlay = :puzzles}>"Puzzles"</button>
         <button on.click={@overlay = :lobby}>"New summit"</button>
       </nav>
@@ -38,6 +40,7 @@ view Page() {
       </aside>
     </main>
     match @overlay {
+      some(:briefing) => <Briefing on.close={@overlay = none}/>
       some(:lobby) => <Lobby on.close={@overlay = none}/>
       some(:puzzles) => <PuzzleBook on.close={@overlay = none}/>
       none => {}

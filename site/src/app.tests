@@ -106,3 +106,12 @@ test "the bell ends a game after thirty moves" {
   expect prompt(tab) == "Deadlock. The bell rang before anyone joined up a majority."
   expect tab.is_visible(css(".chart")) and tab.is_disabled(coat("Lirrin"))
 }
+
+test "the rules can be read in the middle of a game" {
+  tab = open_hall()
+  pin(tab, ["Lirrin"])
+  tab.click("How to play")
+  expect tab.is_visible("Votes aren't power")
+  tab.click("To the cloakroom")
+  expect not tab.is_visible("Votes aren't power") and on_peg(tab, 5) == "Lirrin, 1 vote, gold"
+}

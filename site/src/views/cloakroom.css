@@ -11,6 +11,10 @@
   -webkit-user-select: none;
 }
 
+.at-opera { --wall: #2c2545 }
+.at-lodge { --wall: #22352c }
+.at-ferry { --wall: #1c2c4a }
+
 /* This is the size of a cell in floor_plan.stet, as a share of the wall. */
 .cell { position: absolute; width: 19.05%; height: 31.1%; transform: translate(-50%, -50%) }
 

@@ -35,14 +35,15 @@ pub view Cloakroom() {
   fn drop() { session.drop_on(peg_under(@drag.pointer)) }
 
   rack = session.shown.rack
+  summit = session.sitting.summit()
 
   <div
-    class="cloakroom"
+    class="cloakroom at-{summit.name}"
     role="group"
     aria-label="The cloakroom"
     on.touchmove={if @drag.is_lifted { event.prevent_default() }}
   >
-    <div class="wall" role="presentation" on.click={session.let_go()}><Wall rack={rack}/></div>
+    <div class="wall" role="presentation" on.click={session.let_go()}><Wall summit={summit} rack={rack}/></div>
     // The standings are in the order of the votes, which no move changes, so a slide is never cut
     // short.
     for entry in session.standings key entry.coat.delegation {

@@ -1,8 +1,10 @@
 // What's behind the coats: the rails, and the lines that show who can talk to whom.
 import ../rules/rack { Rack, Side }
+import ../rules/summit { Summit }
 import ./floor_plan { Point, center, rail_top }
+import ./furniture { Furniture }
 
-pub view Wall(rack: Rack) {
+pub view Wall(summit: Summit, rack: Rack) {
   <svg viewBox="0 0 {floor_plan.width} {floor_plan.height}" aria-hidden="true">
     for rail in 0..3 {
       <rect
@@ -14,6 +16,7 @@ pub view Wall(rack: Rack) {
         rx="4"
       />
     }
+    <Furniture summit={summit}/>
     <g class="whispers">
       for i, pair in rack.room.pairs key i {
         <Link from={center(rack.room, pair.0)} to={center(rack.room, pair.1)}/>
