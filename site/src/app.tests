@@ -23,6 +23,7 @@ test "a held coat offers a swap with just its neighbors, and takes its ribbon al
   tab.click(coat("Kestany"))
   expect on_peg(tab, 0) == "Kestany, 2 votes, undecided"
   expect on_peg(tab, 4) == "Arvenia, 19 votes, gold"
+  expect tab.texts(css(".just-moved .name")) == ["Arvenia", "Kestany"]
 }
 
 test "a swap can't be reversed at once, but can a move later" {

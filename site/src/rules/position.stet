@@ -6,6 +6,13 @@ pub type Move = pin(Peg) | swap(Peg, Peg)
 pub type Outcome = open | won(Side) | deadlock
 pub type Refusal = game_over | already_pinned | not_neighbors | reverses_swap
 
+pub fn Move.touches(self, peg: Peg) -> Bool {
+  match self {
+    :pin(pinned) => peg == pinned
+    :swap(a, b) => peg == a or peg == b
+  }
+}
+
 // The bell rings when there are no moves left. Without it, two fixers could swap coats for ever.
 pub type Position {
   pub readonly rack: Rack,

@@ -30,7 +30,14 @@
 .outvoted { filter: brightness(0.55) saturate(0.7) }
 .dragged { z-index: 1; transition: none }
 .swing { position: relative; width: 100%; transform-origin: 50% 3%; transition: scale 0.15s }
+.just-moved .swing { animation: settle 1.6s ease-in-out }
 .held .swing { scale: 1.07; animation: sway 1.1s ease-in-out infinite alternate }
+
+@keyframes settle {
+  20% { rotate: 6deg }
+  45% { rotate: -4deg }
+  70% { rotate: 2deg }
+}
 
 @keyframes sway {
   from { rotate: -2deg }
@@ -52,10 +59,14 @@
 }
 
 .name {
+  padding-inline: 0.5em;
+  border-radius: 1em;
   font: 600 max(11px, 2.15cqw) / 1.15 var(--font-heading);
   letter-spacing: 0.03em;
   text-shadow: 0 1px 3px #000;
 }
+
+.just-moved .name { background: var(--paper); color: var(--ink); text-shadow: none }
 
 .gauge { width: 48%; height: max(3px, 0.65cqw); margin-top: 0.3cqw; border-radius: 1em; background: #0007 }
 .gauge span { display: block; height: 100%; border-radius: inherit; background: var(--leverage); transition: width 0.5s }

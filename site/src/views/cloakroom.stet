@@ -74,6 +74,7 @@ view HangingCoat(entry: Standing, pull: Point?) {
     class="cell coat"
     class.held={session.held == peg}
     class.outvoted={winner is some(side) and not has(rack.bloc(side), peg)}
+    class.just-moved={session.shown.last_move is some(move) and move.touches(peg)}
     class.dragged={pull is not none}
     style.translate="{offset.x}px {offset.y}px"
     aria-hidden="true"
