@@ -78,7 +78,7 @@ test "a bloc of exactly half the votes doesn't win, and one more vote does" {
   expect prompt(tab) == "Rose to move. Careful: the other side is one move from a majority."
   pin(tab, ["Elsmark", "Lirrin"])
   expect prompt(tab)
-    == "Gold carried the vote. 51 votes in one bloc, and it all hung on Lirrin, with 1."
+    == "Gold carried the vote. 51 votes in one bloc, and it all hung on Lirrin's 1 vote."
 }
 
 test "a majority in pieces doesn't win, and each side is told what's left to play for" {

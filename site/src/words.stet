@@ -95,13 +95,17 @@ pub fn verdict(position: Position) -> Text {
   :won(side) = position.outcome else return "The bell rang before anyone joined up a majority."
   count = "{rack.votes(rack.bloc(side))} votes in one bloc"
   peg = linchpin(rack, side) else return "{count}."
-  "{count}, and it all hung on {name_at(rack, peg)}, with {rack.coats[peg].votes}."
+  "{count}, and it all hung on {name_at(rack, peg)}'s {votes(rack.coats[peg].votes)}."
 }
 
 // Names the delegations whose leverage is furthest above and below their votes.
 pub fn finding(standings: [Standing]) -> Text {
   most = standings.max_by(it => it.punch()) else return ""
   least = standings.min_by(it => it.punch()) else return ""
-  "{most.coat.delegation.title} had {most.vote_share.to_fixed(0)}% of the votes and {most.leverage_share.to_fixed(1)}% of the leverage. "
-    + "{least.coat.delegation.title} turned {least.vote_share.to_fixed(0)}% of the votes into just {least.leverage_share.to_fixed(1)}%."
+  "{comparison(most)} {comparison(least)}"
+}
+
+fn comparison(entry: Standing) -> Text {
+  share = if entry.tips == 0 { "none" } else { "{entry.leverage_share.to_fixed(1)}%" }
+  "{entry.coat.delegation.title} had {entry.vote_share.to_fixed(0)}% of the votes and {share} of the leverage."
 }

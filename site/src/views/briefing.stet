@@ -1,9 +1,9 @@
 // The dialog that explains the game.
+import widgets/dialog
 import ../rules/leverage { coalitions_of_others }
 import ../rules/rack { Coat }
 import ../rules/summit { moves_until_bell }
 import ./coat { CoatDrawing }
-import widgets/dialog
 
 const pinned = Coat { delegation: :arvenia, votes: 19, ribbon: :gold }
 const undecided = Coat { delegation: :calmora, votes: 14 }
@@ -30,7 +30,7 @@ pub view Briefing(on.close) {
     <p>
       "For each delegation, the page tries all {coalitions_of_others.with_commas()} coalitions of the other eleven, whatever their ribbons, "
       "and counts those that have a connected majority only once it joins. That's its leverage, which is the green bar under its name. "
-      "One vote that hangs between two giants can matter more than twenty in a corner."
+      "One vote that hangs between two giants can matter more than ten in a corner."
     </p>
     <footer><button class="primary" on.click={on.close()}>"To the cloakroom"</button></footer>
   </dialog.Dialog>

@@ -98,4 +98,5 @@
 }
 
 .offer.pin { background: var(--ribbon) }
+.offer.hinted { background: var(--leverage) }
 .offer.barred { background: var(--night); color: var(--haze) }

@@ -9,6 +9,7 @@ import ../rules/rack { Coat }
 import ../session
 import ../words
 import ./coat { CoatDrawing }
+import ./confetti { Confetti }
 import ./floor_plan { center }
 import ./wall { Wall }
 
@@ -43,12 +44,15 @@ pub view Cloakroom() {
     aria-label="The cloakroom"
     on.touchmove={if @drag.is_lifted { event.prevent_default() }}
   >
-    <div class="wall" role="presentation" on.click={session.let_go()}><Wall summit={summit} rack={rack}/></div>
+    <div class="wall" role="presentation" on.click={session.let_go()}>
+      <Wall summit={summit} rack={rack}/>
+    </div>
     // The standings are in the order of the votes, which no move changes, so a slide is never cut
     // short.
     for entry in session.standings key entry.coat.delegation {
       <HangingCoat entry={entry} pull={if session.held == entry.peg { @pull } else { none }}/>
     }
+    if rack.winner() is some(side) { <Confetti side={side}/> }
     for peg in all_pegs {
       <PegButton peg={peg} coat={rack.coats[peg]} on.pointerdown={grab(peg, event)}/>
     }
@@ -122,7 +126,7 @@ view Offer(peg: Peg) {
     :pin(_) => if is_allowed {
       <span class="offer pin side-{session.shown.turn.name}"><Icon name={icons.award}/>"Pin"</span>
     }
-    :swap(_, _) if is_allowed => <span class="offer">
+    :swap(_, _) if is_allowed => <span class="offer" class.hinted={session.hint == move}>
       <Icon name={icons.arrow_left_right}/>"Swap"
     </span>
     :swap(_, _) => <span class="offer barred"><Icon name={icons.lock}/>"Not yet"</span>

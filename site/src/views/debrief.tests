@@ -22,7 +22,7 @@ test "the chart compares every delegation's votes with its leverage as the coats
   expect tab.texts(css("text.leverage")).join(" ")
     == "8.7% 15.0% 10.7% 10.2% 11.7% 3.2% 10.4% 10.0% 4.0% 5.6% 5.5% 5.1%"
   expect tab.texts(css(".finding")) == [
-    "Lirrin had 1% of the votes and 5.1% of the leverage. Fenwald turned 8% of the votes into just 3.2%.",
+    "Lirrin had 1% of the votes and 5.1% of the leverage. Fenwald had 8% of the votes and 3.2% of the leverage.",
   ]
 }
 
@@ -41,6 +41,7 @@ test "the winning bloc stands out, and its kingmaker is the smallest member that
   expect tab.texts(css(".coat:not(.outvoted) .name"))
     == ["Borduk", "Calmora", "Drevia", "Elsmark", "Hesper"]
   expect tab.texts(css(".coat:has(.offer) .name")) == ["Elsmark"]
+  expect tab.count(css(".confetti.side-gold")) == 1
 }
 
 test "the replay takes the board and the chart back, but no move can be made there" {

@@ -31,7 +31,10 @@ view Lamp() {
 }
 
 view Umbrellas() {
-  <path class="brass" d="M-8 0L-16 -56Q-19 -68 -29 -63Q-33 -60 -31 -54M8 0L14 -68Q16 -80 26 -76Q30 -73 29 -67"/>
+  <path
+    class="brass"
+    d="M-8 0L-16 -56Q-19 -68 -29 -63Q-33 -60 -31 -54M8 0L14 -68Q16 -80 26 -76Q30 -73 29 -67"
+  />
   <path class="silk" d="M-25 -32L-3 -36L0 20H-14ZM1 -44L23 -42L14 20H1Z"/>
   <path class="wood" d="M-26 6H26L21 72H-21Z"/>
 }

@@ -17,3 +17,7 @@ b { color: var(--leverage) }
 
 .gauge { display: grid; grid-template-columns: minmax(4.5rem, 1fr) 2.4rem; align-items: center }
 .gauge span { height: 8px; border-radius: 4px; background: var(--leverage); transition: width 0.5s }
+
+@media (max-height: 47rem) {
+  .ledger :global(td) { padding-block: 0.12rem }
+}

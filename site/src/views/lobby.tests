@@ -57,7 +57,7 @@ test "a loss earns nothing" {
   tab = open_game(Sitting { ..first_visit, opener: :rose }, moves: nearly_won)
   wait(1s)
   expect prompt(tab)
-    == "The Attaché carried the vote. 52 votes in one bloc, and it all hung on Galdor, with 6."
+    == "The Attaché carried the vote. 52 votes in one bloc, and it all hung on Galdor's 6 votes."
   tab.click("New summit")
   expect tab.count(css(".honor")) == 0
 }

@@ -19,5 +19,5 @@ strong { margin-right: 0.2em; font: 700 1.2rem var(--font-heading) }
   .prompt { flex-direction: column; gap: 0; align-items: stretch; padding: 0.6rem 0.8rem }
   .buttons { justify-content: end }
   strong { display: block }
-  p { min-height: 3.9rem }
+  p { min-height: 4.3rem }
 }

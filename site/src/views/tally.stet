@@ -19,7 +19,7 @@ pub view Tally() {
         <Icon name={icons.bell}/>
         "{Int(session.shown.moves_left).with_noun("move", "moves")} left"
       </p>
-      <p class="quota">"{rack.quota()} wins"</p>
+      <p class="quota">"{rack.quota()} to win"</p>
     </div>
     <Score rack={rack} side={:rose}/>
     <div class="bar" aria-hidden="true">

@@ -5,7 +5,7 @@ svg { display: block; width: 100% }
 /* A coat hangs a little above the middle of its cell, to leave room for its name. */
 .whispers, .territory { translate: 0 -16px; stroke-linecap: round }
 .whispers { stroke: #ffffff38; stroke-width: 3; stroke-dasharray: 0 9 }
-.territory { fill: var(--ribbon); opacity: 0.3 }
+.territory { fill: var(--ribbon); opacity: 0.42 }
 .territory line { stroke: var(--ribbon); stroke-width: 64 }
 .territory > * { animation: spread 0.6s ease-in }
 
