@@ -1,4 +1,4 @@
-import test_tabs { css }
+import test_tabs { css, open_blank_tab, open_tab, wait }
 import ./playing { coat, on_peg, open_hall, pin, prompt, swap }
 
 with test_tabs
@@ -115,4 +115,36 @@ test "the rules can be read in the middle of a game" {
   expect tab.is_visible("Votes aren't power")
   tab.click("To the cloakroom")
   expect not tab.is_visible("Votes aren't power") and on_peg(tab, 5) == "Lirrin, 1 vote, gold"
+}
+
+test "the page fits a phone, where a finger can pin" {
+  tab = open_blank_tab()
+  tab.add_touch_screen()
+  tab.resize(340, 700)
+  tab.visit("/")
+  tab.tap(coat("Lirrin"))
+  tab.tap(coat("Lirrin"))
+  expect on_peg(tab, 5) == "Lirrin, 1 vote, gold"
+  expect not tab.overflows_horizontally(css("html"))
+}
+
+test "a newcomer who follows the hints wins their first game" {
+  set_time_limit(120s)
+  tab = open_tab("/")
+  while tab.is_visible("Hint") {
+    tab.click("Hint")
+    offer = if tab.count(css(".hinted")) == 1 { ".hinted" } else { ".pin" }
+    tab.press_in(css(".peg:has({offer})"), "enter")
+    wait(1s)
+  }
+
+  expect prompt(tab).starts_with("You carried the vote.")
+}
+
+test "the page survives someone who clicks at random" {
+  set_time_limit(120s)
+  tab = open_tab("/")
+  tab.run_random_steps(60)
+  tab.reload()
+  expect tab.count(css(".peg")) == 12
 }

@@ -50,12 +50,20 @@ pub fn Position.refusal(self, move: Move) -> Refusal? {
   }
 }
 
-pub fn Position.allows(self, move: Move) -> Bool { @refusal(move) is none }
+pub fn Position.allows(self, move: Move) -> Bool {
+  // Nothing is refused but what the rules forbid.
+  claim if @outcome == :open and move is :pin(peg) and @rack.coats[peg].ribbon is none { result }
+  claim if @outcome == :open and move is :swap(a, b) and @rack.room.are_neighbors(a, b) {
+    result or (@last_move is some(last) and last.touches(a) and last.touches(b))
+  }
+
+  @refusal(move) is none
+}
 
 // Every move is made here, so these claims bind both players and the opponent's search.
 pub fn Position.after(self, move: Move) -> Position {
   proved require @allows(move)
-  claim @outcome == :open and result.turn != @turn
+  claim @outcome == :open and result.turn != @turn and result.rack.room == @rack.room
   claim result.moves_left == @moves_left - 1 and result.last_move == move
   claim if move is :pin(peg) {
     @rack.coats[peg].ribbon is none
