@@ -62,7 +62,9 @@ fn begin(next: Sitting) {
 // The move that a tap on this peg would try.
 pub fn move_to(peg: Peg) -> Move? {
   from = try @held
-  if from == peg { return :pin(peg) }
+
+  // Someone who's told to swap a coat may well tap it first, and doesn't mean to pin it.
+  if from == peg and @hint is not some(:swap(_, _)) { return :pin(peg) }
   if @shown.rack.room.are_neighbors(from, peg) { :swap(from, peg) } else { none }
 }
 

@@ -106,3 +106,14 @@ test "a hint names the winning move and picks out its coat, and Undo in a replay
   expect prompt(tab) == "Gold to move. Pick a coat, to pin it or swap it."
   expect tab.count(css(".coat .ribbon")) == 6
 }
+
+test "following a hint to swap an undecided coat doesn't pin it by accident" {
+  tab = open_hall()
+  swap(tab, "Arvenia", "Kestany")
+  swap(tab, "Arvenia", "Lirrin")
+  pin(tab, ["Borduk", "Fenwald", "Calmora", "Ixmoor", "Arvenia"])
+  tab.click("Hint")
+  expect prompt(tab) == "Rose to move. The attendant whispers: swap Lirrin with Arvenia."
+  swap(tab, "Lirrin", "Arvenia")
+  expect on_peg(tab, 5) == "Lirrin, 1 vote, undecided"
+}
