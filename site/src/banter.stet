@@ -1,6 +1,6 @@
 // Who the rivals are, and what they say for themselves.
-import ./rules/position { Outcome, Position }
 import ./rules/leverage
+import ./rules/position { Outcome, Position }
 import ./rules/rival { Rival }
 import ./words { name_at }
 

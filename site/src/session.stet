@@ -1,12 +1,12 @@
 // The game that's being played, and everything that a player can do to it.
 import ./rules/game { Game }
 import ./rules/group { Peg }
-import ./rules/standing { rank_delegations }
 import ./rules/position { Move, Position, Refusal }
-import ./rules/rival { Rival, advise }
-import ./rules/sitting { Sitting, for_puzzle }
 import ./rules/puzzle { Puzzle }
 import ./rules/rack { Side }
+import ./rules/rival { Rival, advise }
+import ./rules/sitting { Sitting, for_puzzle }
+import ./rules/standing { rank_delegations }
 import ./rules/summit { Summit }
 import ./saving { SavedGame }
 

@@ -28,8 +28,9 @@ pub view Briefing(on.close) {
     </div>
     <h3>"Votes aren't power"</h3>
     <p>
-      "For each delegation, the page tries all {coalitions_of_others.with_commas()} coalitions of the other eleven, whatever their ribbons, "
-      "and counts those that have a connected majority only once it joins. That's its leverage, which is the green bar under its name. "
+      "For each delegation, the page tries all {coalitions_of_others.with_commas()} coalitions "
+      "of the other eleven, whatever their ribbons, and counts those that have a connected "
+      "majority only once it joins. That's its leverage, which is the green bar under its name. "
       "One vote that hangs between two giants can matter more than ten in a corner."
     </p>
     <footer><button class="primary" on.click={on.close()}>"To the cloakroom"</button></footer>

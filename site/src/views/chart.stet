@@ -41,7 +41,7 @@ view Row(entry: Standing, scale: F64, top: F64) {
   name = entry.coat.delegation.title
   votes = "{entry.vote_share.to_fixed(0)}%"
   leverage = "{entry.leverage_share.to_fixed(1)}%"
-  summary = "{name} has {votes} of the votes. It tips {entry.tips.with_commas()} coalitions, which is {leverage} of the leverage, and would have {entry.paper_share.to_fixed(1)}% if all could talk."
+  summary = describe(entry)
 
   <g
     class="entry"
@@ -61,4 +61,11 @@ view Row(entry: Standing, scale: F64, top: F64) {
     <text class="votes" x={width - 52.0} y="18">{votes}</text>
     <text class="leverage" x={width - 2.0} y="18">{leverage}</text>
   </g>
+}
+
+fn describe(entry: Standing) -> Text {
+  "{entry.coat.delegation.title} has {entry.vote_share.to_fixed(0)}% of the votes. "
+    + "It tips {entry.tips.with_noun("coalition", "coalitions")}, "
+    + "which is {entry.leverage_share.to_fixed(1)}% of the leverage, "
+    + "and would have {entry.paper_share.to_fixed(1)}% if all could talk."
 }

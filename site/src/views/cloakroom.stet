@@ -3,9 +3,9 @@
 import icons { Icon }
 import page
 import extra/sortable/dragging { Point }
-import ../rules/standing { Standing, linchpin, percent }
 import ../rules/group { Peg, all_pegs, has }
 import ../rules/rack { Coat }
+import ../rules/standing { Standing, linchpin, percent }
 import ../session
 import ../words
 import ./coat { CoatDrawing }

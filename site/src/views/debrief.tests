@@ -30,6 +30,9 @@ test "the chart's bars are drawn to the scale of its axis" {
   tab = finished_game()
 
   // The plot is 208 wide and goes up to 21%. Arvenia's three shares are 19%, 8.7% and 20.02%.
+  expect tab.name_of(css(".entry[aria-label^=Arvenia]"))
+    == "Arvenia has 19% of the votes. It tips 363 coalitions, "
+      + "which is 8.7% of the leverage, and would have 20.0% if all could talk."
   expect tab.texts(css(".axis text")) == ["0%", "10%", "20%"]
   expect tab.attribute(css(".entry[aria-label^=Arvenia] rect.votes"), "width") == "188.2"
   expect tab.attribute(css(".entry[aria-label^=Arvenia] rect.leverage"), "width") == "86.2"

@@ -25,7 +25,8 @@ pub view Ledger() {
 
   <p>
     <b>"Leverage"</b>
-    " is how many of the {coalitions_of_others.with_commas()} coalitions of the others a delegation could tip into a connected majority. It changes as the coats move."
+    " is how many of the {coalitions_of_others.with_commas()} coalitions of the others a "
+    "delegation could tip into a connected majority. It changes as the coats move."
   </p>
   <data_table.Table table={@table} label="Votes and leverage" cards={false} class="ledger">
     view cell(entry, field) {

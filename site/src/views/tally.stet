@@ -1,8 +1,8 @@
 // The count of votes, as a bar that each side fills from its own end.
 import icons { Icon }
 import ../rules/group { Group, everyone }
-import ../rules/standing { percent }
 import ../rules/rack { Rack, Side }
+import ../rules/standing { percent }
 import ../session
 import ../words
 
