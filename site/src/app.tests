@@ -148,3 +148,10 @@ test "the page survives someone who clicks at random" {
   tab.reload()
   expect tab.count(css(".peg")) == 12
 }
+
+test "exactly half the votes is enough to shut the other side out" {
+  tab = open_hall()
+  pin(tab, ["Arvenia", "Calmora", "Borduk", "Elsmark", "Drevia"])
+  expect prompt(tab)
+    == "Rose to move. You can't reach 51 now. Keep their coats apart until the bell."
+}

@@ -54,3 +54,8 @@ test "the replay takes the board and the chart back, but no move can be made the
   expect on_peg(tab, 5) == "Lirrin, 1 vote, undecided" and tab.is_disabled(coat("Lirrin"))
   expect tab.texts(css("text.leverage")).last() == "6.9%"
 }
+
+test "the chart shows whose ribbon each delegation wore" {
+  tab = finished_game()
+  expect tab.texts(css(".entry:has(.side-rose) .name")) == ["Arvenia", "Fenwald", "Ixmoor"]
+}

@@ -33,3 +33,10 @@ test "the minutes list who did what" {
   swap(tab, "Lirrin", "Galdor")
   expect tab.texts(css(".minutes li")) == ["Gold pinned Lirrin.", "Rose swapped Lirrin and Galdor."]
 }
+
+test "the table shows whose ribbon each delegation wears" {
+  tab = open_hall()
+  pin(tab, ["Lirrin", "Galdor"])
+  expect tab.texts(css("td:has(.side-gold)")) == ["Lirrin"]
+  expect tab.texts(css("td:has(.side-rose)")) == ["Galdor"]
+}

@@ -16,3 +16,12 @@ test "the intern targets leverage and not votes, and says how much the target ha
   swap(tab, "Lirrin", "Galdor")
   expect tab.texts(css("q")) == [boast]
 }
+
+test "a beaten rival concedes, and the replay brings back what they said before" {
+  tab = open_game(first_visit, moves: [
+    :pin(0), :pin(8), :pin(2), :pin(9), :pin(3), :pin(10), :pin(1),
+  ])
+  expect tab.texts(css("q")) == ["My government notes this result with regret."]
+  tab.type("Replay", "2")
+  expect tab.texts(css("q")) == ["Fenwald is mine. It has 8 votes, and could tip 125 coalitions."]
+}
