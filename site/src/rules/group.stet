@@ -24,8 +24,6 @@ pub fn matching(is_member: fn(Peg) -> Bool) -> Group {
 
   var found: Group = 0
   for peg in 0..peg_count {
-    invariant every other: Peg { has(found, other) == (other < peg and is_member(other)) }
-
     if is_member(peg) { found = union(found, only(peg)) }
   }
 

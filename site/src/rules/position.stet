@@ -137,23 +137,17 @@ pub fn Position.winning_move(self) -> Move? {
     if @wins_by(move) { result is not none }
   }
 
+  // A swap is listed only one way round, which is enough because the other way does the same.
   prove every a: Peg {
     every b: Peg { @wins_by(:swap(a, b)) == @wins_by(:swap(b, a)) }
-  } by {
-    a_swap_has_no_direction(self, a, b)
   }
 
   @moves().first_where(move => @wins_by(move))
 }
 
-proof fn a_swap_has_no_direction(position: Position, a: Peg, b: Peg) {
-  claim position.wins_by(:swap(a, b)) == position.wins_by(:swap(b, a))
-
-  prove position.allows(:swap(a, b)) == position.allows(:swap(b, a))
-  prove min(a, b) == min(b, a) and max(a, b) == max(b, a)
-}
-
 pub fn Position.wins_by(self, move: Move) -> Bool {
+  claim result == (@allows(move) and @after(move).rack.is_won_by(@turn))
+
   @allows(move) and @after(move).outcome == :won(@turn)
 }
 

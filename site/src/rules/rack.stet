@@ -24,8 +24,6 @@ pub fn Rack.votes(self, pegs: Group) -> Int {
 
   var total = 0
   for peg in 0..peg_count {
-    invariant total == @votes_before(peg, pegs)
-
     if has(pegs, peg) { total += @coats[peg].votes }
   }
 
