@@ -142,7 +142,14 @@ pub fn Position.winning_move(self) -> Move? {
     every b: Peg { @wins_by(:swap(a, b)) == @wins_by(:swap(b, a)) }
   }
 
-  @moves().first_where(move => @wins_by(move))
+  listed = @moves()
+  prove every a: Peg {
+    every b: Peg {
+      if @wins_by(:swap(a, b)) { listed.has(:swap(a, b)) or listed.has(:swap(b, a)) }
+    }
+  }
+
+  listed.first_where(move => @wins_by(move))
 }
 
 pub fn Position.wins_by(self, move: Move) -> Bool {
