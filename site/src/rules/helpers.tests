@@ -3,6 +3,7 @@ import random
 import ./delegation { Delegation }
 import ./rack { Coat, Rack, Side }
 import ./room { Room }
+import ./summit { Summit }
 
 // The pegs are numbered like this:
 //   0 1 2 3
@@ -67,4 +68,16 @@ pub fn plainly_wins(rack: Rack, side: Side) -> Bool {
     rack,
     List.filled_by(12, peg => peg).filter(peg => rack.coats[peg].ribbon == side),
   )
+}
+
+// Each room's pairs of neighbors, read by hand from these plans and the hall's:
+//   opera            lodge            ferry
+//    0 1 2 3           0 1 2          0 1 2 3 4
+//   4 5   6 7         3 4 5 6            5 6
+//    8 9 10 11       7 8 9 10 11      7 8 9 10 11
+pub table pairs_by_hand(summit: Summit) -> Str {
+  :hotel => "0-1 0-4 1-2 1-4 1-5 2-3 2-5 2-6 3-6 3-7 4-5 4-8 4-9 5-6 5-9 5-10 6-7 6-10 6-11 7-11 8-9 9-10 10-11"
+  :opera => "0-1 0-4 0-5 1-2 1-5 2-3 2-6 3-6 3-7 4-5 4-8 5-8 5-9 6-7 6-10 6-11 7-11 8-9 9-10 10-11"
+  :lodge => "0-1 0-3 0-4 1-2 1-4 1-5 2-5 2-6 3-4 3-7 3-8 4-5 4-8 4-9 5-6 5-9 5-10 6-10 6-11 7-8 8-9 9-10 10-11"
+  :ferry => "0-1 1-2 1-5 2-3 2-5 2-6 3-4 3-6 5-6 5-8 5-9 6-9 6-10 7-8 8-9 9-10 10-11"
 }

@@ -21,11 +21,13 @@ pub type Room {
   claim every a: Peg {
     every b: Peg { has(@neighbors[a], b) == @spots[a].is_beside(@spots[b]) }
   }
+  // The board draws a line for each pair, so they're all the neighbors, once each, and no others.
   claim every a: Peg {
     every b: Peg {
-      if a < b and @spots[a].is_beside(@spots[b]) { @pairs.has((a, b)) }
+      @pairs.has((a, b)) == (a < b and @spots[a].is_beside(@spots[b]))
     }
   }
+  claim @pairs.all_distinct(pair => pair)
 
 // The plan has a line for each rail, with an "o" for each peg. Pegs are numbered in reading order.
 pub fn Room.new(plan: [Text]) -> Room {
@@ -48,19 +50,21 @@ fn neighboring_pairs(spots: [Spot]) -> List<(Peg, Peg)> {
   require spots.size == peg_count
   claim every a: Peg {
     every b: Peg {
-      if a < b and spots[a].is_beside(spots[b]) { result.has((a, b)) }
+      result.has((a, b)) == (a < b and spots[a].is_beside(spots[b]))
     }
   }
+
+  claim result.all_distinct(pair => pair)
 
   var pairs = List<(Peg, Peg)>()
   for index in 0..peg_count * peg_count {
     invariant every a: Peg {
       every b: Peg {
-        if a * peg_count + b < index and a < b and spots[a].is_beside(spots[b]) {
-          pairs.has((a, b))
-        }
+        pairs.has((a, b)) == (a * peg_count + b < index and a < b and spots[a].is_beside(spots[b]))
       }
     }
+
+    invariant pairs.all_distinct(pair => pair)
 
     (low, high) = (index / peg_count, index % peg_count)
     if low < high and spots[low].is_beside(spots[high]) { pairs.push((low, high)) }

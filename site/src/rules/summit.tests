@@ -1,4 +1,5 @@
 import ./group { everyone }
+import ./helpers { pairs_by_hand }
 
 test "every deal has each delegation once, undecided, with 100 votes in a connected room" (
   summit: Summit,
@@ -16,4 +17,9 @@ test "every deal has each delegation once, undecided, with 100 votes in a connec
 test "a seed always gives the same deal, and another seed gives another" {
   expect Summit.hotel.deal(1) == Summit.hotel.deal(1)
   expect Summit.hotel.deal(1) != Summit.hotel.deal(2)
+}
+
+test "every room has just the neighbors that its plan shows" {
+  summit = Summit.all[each(0..Summit.all.size)]
+  expect summit.room().pairs.map(((a, b)) => "{a}-{b}").join(" ") == pairs_by_hand(summit)
 }
