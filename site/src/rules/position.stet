@@ -1,6 +1,6 @@
 // One moment of a game, and the moves that lead on from it.
 import ./group { Peg, peg_count }
-import ./rack { Coat, Rack, Side }
+import ./rack { Coat, Rack, Side, delegations_differ }
 
 pub type Move = pin(Peg) | swap(Peg, Peg)
 pub type Outcome = open | won(Side) | deadlock
@@ -23,6 +23,8 @@ pub type Position {
 }
   claim every side: Side { (@outcome == :won(side)) == @rack.is_won_by(side) }
   claim if @outcome is not :won(_) { (@outcome == :deadlock) == (@moves_left == 0) }
+  // No deal, puzzle or move gives a delegation two coats, so each of the dozen has just one.
+  claim delegations_differ(@rack.coats)
 
 pub fn Position.new(
   take rack: Rack,
@@ -30,6 +32,8 @@ pub fn Position.new(
   moves_left: Size,
   last_move: Move? = none,
 ) -> Position {
+  proved require delegations_differ(rack.coats)
+
   outcome: Outcome = match rack.winner() {
     some(side) => :won(side)
     none if moves_left == 0 => :deadlock
@@ -94,11 +98,6 @@ pub fn Position.after(self, move: Move) -> Position {
 // Nobody may immediately reverse a swap. Whatever the reply is, neither coat is back where it was.
 pub proof fn no_reply_undoes_a_swap(start: Position, a: Peg, b: Peg, reply: Move) {
   require start.allows(:swap(a, b)) and start.after(:swap(a, b)).allows(reply)
-  require every i: Peg {
-    every j: Peg {
-      i == j or start.rack.coats[i].delegation != start.rack.coats[j].delegation
-    }
-  }
 
   spec before = start.rack.coats
   spec now = start.after(:swap(a, b)).after(reply).rack.coats

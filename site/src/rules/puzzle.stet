@@ -33,7 +33,7 @@ table ribbon_for(mark: u8) -> Side? {
   else => none
 }
 
-pub fn Puzzle.start(self) -> Position {
+fn Puzzle.read_diagram(self) -> List<Coat> {
   var coats = List<Coat>()
   for word in diagram(self).words() {
     var coat = @summit.coats()[word[0] - 'A']
@@ -41,6 +41,14 @@ pub fn Puzzle.start(self) -> Position {
     coats.push(coat)
   }
 
+  coats
+}
+
+// The build reads the diagrams, so that the prover can see that none repeats a delegation.
+const layouts: List<List<Coat>> = Puzzle.all.map(puzzle => puzzle.read_diagram())
+
+pub fn Puzzle.start(self) -> Position {
+  coats = layouts[Int(self)]
   Position(Rack { room: Frozen.of(@summit.room()), coats }, :gold, 2 * @turns - 1)
 }
 

@@ -19,6 +19,10 @@ pub fn Coat.loyalty(self) -> Text { @ribbon?.name else "undecided" }
 // There's a coat for each peg, in the pegs' order.
 pub data Rack { room: Frozen<Room>, coats: List<Coat> } where coats.size == peg_count
 
+pub spec fn delegations_differ(coats: [Coat]) -> Bool {
+  coats.all_distinct(coat => coat.delegation)
+}
+
 pub fn Rack.votes(self, pegs: Group) -> Int {
   claim result == @votes_before(peg_count, pegs)
 

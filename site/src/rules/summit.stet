@@ -1,7 +1,7 @@
 // The summits that can be played. Each has 100 votes, so a vote is also a percent.
 import random
 import ./delegation { Delegation }
-import ./rack { Coat, Rack }
+import ./rack { Coat, Rack, delegations_differ }
 import ./room { Room }
 
 // The two fixers share this many moves before the bell.
@@ -38,6 +38,8 @@ pub fn Summit.coats(self) -> List<Coat> {
 
 // The delegates hang up their coats in the order that the seed gives.
 pub fn Summit.deal(self, seed: u32) -> Rack {
+  claim is_permutation(result.coats, @coats()) and delegations_differ(result.coats)
+
   var coats = @coats()
   var dice = random.new(seed)
   dice.shuffle(edit coats)

@@ -1,7 +1,6 @@
 // Players read who's connected from the lines, so these follow each line to the pegs at its ends.
 import test_tabs { BrowserTab, css }
 import ../playing { open_game, open_hall, pin, swap }
-import ../rules/group { all_pegs }
 import ../rules/helpers { pairs_by_hand }
 import ../rules/sitting { Sitting }
 
