@@ -129,6 +129,20 @@ pub fn Position.moves(self) -> List<Move> {
   found
 }
 
+// Until the game is over there's always a move, since the bar can't cover two different pairs.
+pub proof fn nobody_is_stuck(position: Position) {
+  claim position.moves().is_empty() == (position.outcome != :open)
+
+  spec first = position.rack.room.pairs[0]
+  spec second = position.rack.room.pairs[1]
+  prove first != second
+  prove first.0 < first.1 and position.rack.room.are_neighbors(first.0, first.1)
+  prove second.0 < second.1 and position.rack.room.are_neighbors(second.0, second.1)
+  prove if position.outcome == :open {
+    position.allows(:swap(first.0, first.1)) or position.allows(:swap(second.0, second.1))
+  }
+}
+
 // A move that completes a majority for the side whose turn it is.
 pub fn Position.winning_move(self) -> Move? {
   claim if result is some(move) { @wins_by(move) }

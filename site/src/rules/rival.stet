@@ -11,8 +11,11 @@ pub table Rival | foresight: Int {
   baroness      | 4
 }
 
-// Returns none if the game is over.
 pub fn Rival.choose(self, position: Position) -> Move? {
+  // The game would freeze if a rival found no move, thought for ever or panicked.
+  claim (result is none) == (position.outcome != :open)
+  claim terminates
+  claim never panics except ["deep recursion"]
   claim if result is some(move) { position.allows(move) }
 
   // Every rival completes a majority whenever any move would.
@@ -34,6 +37,9 @@ fn top_target(position: Position) -> Peg? {
 // A hint is the baroness's choice. If one more move of foresight would reach the bell, it takes
 // that too.
 pub fn advise(position: Position) -> Move? {
+  claim (result is none) == (position.outcome != :open)
+  claim if result is some(move) { position.allows(move) }
+
   if position.moves_left == Rival.baroness.foresight + 1 {
     return search.best_move(position, position.moves_left)
   }

@@ -46,6 +46,19 @@ test "a rival always has a move until the game is over" (summit: Summit, seed: u
   expect duel(summit, seed, :attache, :intern) != :open
 }
 
+test "every rival makes the last move, though it can't win" {
+  rival = each(Rival.intern, :attache, :baroness)
+  position = Position(rack_of(votes, each("GG.. RR.. ....", "GGRR RRRR RRRR")), :rose, 1)
+  expect position.winning_move() is none
+  expect rival.choose(position) is some(move) and position.allows(move)
+}
+
+test "every rival moves when every move loses, however far off the bell is" {
+  rival = each(Rival.intern, :attache, :baroness)
+  position = Position(rack_of(votes, "GG.. .... ...."), :rose, each(2, 30, 1_000_000))
+  expect rival.choose(position) is some(move) and position.allows(move)
+}
+
 // Opening is such an advantage that one game shows little, so each deal is played both ways round.
 test "each rival wins a match against the one below" {
   set_time_limit(120s)

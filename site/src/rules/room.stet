@@ -28,6 +28,8 @@ pub type Room {
     }
   }
   claim @pairs.all_distinct(pair => pair)
+  // Only one swap is ever barred, so a second pair leaves a move even when every coat is pinned.
+  claim @pairs.size >= 2
 
 // The plan has a line for each rail, with an "o" for each peg. Pegs are numbered in reading order.
 pub fn Room.new(plan: [Text]) -> Room {
@@ -39,11 +41,9 @@ pub fn Room.new(plan: [Text]) -> Room {
   }
 
   if spots.size != peg_count { panic("a plan needs a dozen pegs") }
-  Room {
-    spots,
-    pairs: neighboring_pairs(spots),
-    neighbors: spots.map(spot => pegs_beside(spot, spots)),
-  }
+  pairs = neighboring_pairs(spots)
+  if pairs.size < 2 { panic("a plan needs two pairs of neighbors") }
+  Room { spots, pairs, neighbors: spots.map(spot => pegs_beside(spot, spots)) }
 }
 
 fn neighboring_pairs(spots: [Spot]) -> List<(Peg, Peg)> {

@@ -1,7 +1,7 @@
 // Looks a few moves ahead for a good one, by minimax with alpha-beta pruning.
-import ./group { everyone, peg_count, without }
+import ./group { Peg, everyone, group_count, peg_count, without }
 import ./leverage
-import ./position { Move, Position }
+import ./position { Move, Position, nobody_is_stuck }
 import ./rack { Rack, Side }
 
 // Scores are in tenths of a vote.
@@ -11,39 +11,53 @@ const points_per_reachable_vote = 5
 const points_for_all_leverage = 800
 const points_for_having_the_votes = 400
 const points_for_winning = 100_000
+const most_points_for_haste = 1_000
 const beyond_any_score = 2 * points_for_winning
 
-// Returns none only if there's no move to make.
-pub fn best_move(position: Position, foresight: Int) -> Move? {
+// These ranges show that no sum in the search can overflow.
+type Score = Int where -beyond_any_score <= it <= beyond_any_score
+type Price = Int where 0 <= it <= 255 * points_per_pinned_vote + points_for_all_leverage
+type Prices = List<Price> where it.size == peg_count
+
+pub fn best_move(position: Position, foresight: Size) -> Move? {
+  claim (result is none) == (position.outcome != :open)
   claim if result is some(move) { position.allows(move) }
 
   prices = price_delegations(position.rack)
-  var best: Move? = none, best_score = -beyond_any_score
+  var best: Move? = none, best_score: Score = -beyond_any_score
   for move in promising_first(position, prices) {
     score = -outlook(position.after(move), prices, foresight - 1, -beyond_any_score, -best_score)
-    if score > best_score { (best, best_score) = (move, score) }
+    if best is none or score > best_score { (best, best_score) = (move, score) }
   }
 
   best
 }
 
 // What a ribbon is worth on each delegation, for its votes and its share of the leverage.
-fn price_delegations(rack: Rack) -> List<Int> {
+fn price_delegations(rack: Rack) -> Prices {
   tips = leverage.in_cloakroom(rack)
-  all_tips = max(tips.sum(), 1)
-  var prices = List.filled(peg_count, 0)
+  var prices: List<Price> = List.filled(peg_count, 0)
   for peg, coat in rack.coats {
     prices[Int(coat.delegation)] =
-      Int(coat.votes) * points_per_pinned_vote + tips[peg] * points_for_all_leverage / all_tips
+      Int(coat.votes) * points_per_pinned_vote + points_for_leverage(tips, peg)
   }
 
   prices
 }
 
+fn points_for_leverage(tips: [Int], peg: Peg) -> Int {
+  proved require tips.size == peg_count and every count in tips { 0 <= count <= group_count }
+  claim 0 <= result <= points_for_all_leverage
+
+  tips[peg] * points_for_all_leverage / max(tips.sum(), 1)
+}
+
 // Trying the likeliest moves first lets the search skip more of the others.
-fn promising_first(position: Position, prices: [Int]) -> List<Move> {
+fn promising_first(position: Position, prices: Prices) -> List<Move> {
+  claim result.is_empty() == (position.outcome != :open)
   claim every move in result { position.allows(move) }
 
+  proof nobody_is_stuck(position)
   position.moves().sorted_by(move => match move {
     :pin(peg) => -prices[Int(position.rack.coats[peg].delegation)]
     :swap(_, _) => 0
@@ -52,12 +66,18 @@ fn promising_first(position: Position, prices: [Int]) -> List<Move> {
 
 // How good a position is for the side whose turn it is. Only a score between `floor` and `ceiling`
 // could change the choice of move, so one outside them needn't be exact.
-fn outlook(position: Position, prices: [Int], foresight: Int, floor: Int, ceiling: Int) -> Int {
+fn outlook(
+  position: Position,
+  prices: Prices,
+  foresight: Int,
+  floor: Score,
+  ceiling: Score,
+) -> Score {
   match position.outcome {
     :deadlock => return 0
     :won(side) => {
       // Counting the moves left makes a win better the sooner it comes, and a loss the later.
-      score = points_for_winning + position.moves_left
+      score = points_for_winning + min(position.moves_left, most_points_for_haste)
       return if side == position.turn { score } else { -score }
     }
     :open if foresight <= 0 => return estimate(position, prices)
@@ -73,7 +93,7 @@ fn outlook(position: Position, prices: [Int], foresight: Int, floor: Int, ceilin
   best
 }
 
-fn estimate(position: Position, prices: [Int]) -> Int {
+fn estimate(position: Position, prices: Prices) -> Score {
   rack = position.rack
   side = position.turn
   standing(rack, side, prices) - standing(rack, side.other(), prices) + forecast(rack, side)
@@ -92,7 +112,7 @@ fn forecast(rack: Rack, first: Side) -> Int {
   if rack.votes(everyone) - votes >= rack.quota() { -points_for_having_the_votes } else { 0 }
 }
 
-fn standing(rack: Rack, side: Side, prices: [Int]) -> Int {
+fn standing(rack: Rack, side: Side, prices: Prices) -> Int {
   pinned =
     rack.coats.sum(coat => if coat.ribbon == side { prices[Int(coat.delegation)] } else { 0 })
   joined = rack.votes(rack.bloc(side))

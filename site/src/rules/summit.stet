@@ -29,7 +29,10 @@ table votes(summit: Summit) -> List<u8> {
   :ferry => [34, 10, 9, 8, 8, 7, 6, 6, 5, 4, 2, 1]
 }
 
-pub fn Summit.room(self) -> Room { Room(plan(self)) }
+// The build reads the plans, so a bad one stops the build and not a game.
+const rooms: List<Room> = Summit.all.map(summit => Room(plan(summit)))
+
+pub fn Summit.room(self) -> Room { rooms[Int(self)] }
 
 pub fn Summit.coats(self) -> List<Coat> {
   shares = votes(self)
