@@ -1,6 +1,7 @@
 // Racks to test with, and slow, plain versions of the rules that share no code with the real ones.
 import random
 import ./delegation { Delegation }
+import ./position { Move, Position }
 import ./rack { Coat, Rack, Side }
 import ./room { Room }
 import ./summit { Summit }
@@ -38,6 +39,24 @@ pub fn random_rack(seed: u32) -> Rack {
   }
 
   rack_of(votes, ribbons)
+}
+
+pub fn play(position: Position, move: Move) -> Position {
+  if not position.allows(move) { panic("the test made a move that isn't allowed") }
+  position.after(move)
+}
+
+// An open position after some random moves, with the bell anywhere from near to far.
+pub fn midgame(summit: Summit, seed: u32) -> Position {
+  var dice = random.new(seed)
+  var position = Position(summit.deal(seed), :gold, 30)
+  for _ in 0..6 + dice.below(24) {
+    moves = position.moves()
+    next = play(position, moves[dice.below(moves.size)])
+    if next.outcome == :open { position = next }
+  }
+
+  position
 }
 
 const hall_neighbors: List<List<Int>> = [

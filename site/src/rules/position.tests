@@ -1,14 +1,9 @@
-import ./helpers { rack_of }
+import ./helpers { play, rack_of }
 
 const votes: List<u8> = [30, 20, 1, 9, 5, 5, 5, 5, 5, 5, 5, 5]
 
 fn start(ribbons: Text, moves_left: Size = 10) -> Position {
   Position(rack_of(votes, ribbons), :gold, moves_left)
-}
-
-fn play(position: Position, move: Move) -> Position {
-  if not position.allows(move) { panic("the test made a move that isn't allowed") }
-  position.after(move)
 }
 
 test "an empty hall has a dozen pins and 23 swaps" {

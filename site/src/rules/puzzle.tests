@@ -1,11 +1,6 @@
 import ./delegation { Delegation }
-import ./position { Move }
+import ./helpers { play }
 import ./rival { Rival }
-
-fn play(position: Position, move: Move) -> Position {
-  if not position.allows(move) { panic("the test made a move that isn't allowed") }
-  position.after(move)
-}
 
 // Tries every line of play up to the bell.
 fn gold_can_force(position: Position) -> Bool {

@@ -23,9 +23,22 @@ pub fn Rival.choose(self, position: Position) -> Move? {
     if position.wins_by(move) { result is some(chosen) and position.wins_by(chosen) }
   }
 
+  // Failing that, the intern pins an undecided coat with the most leverage.
+  claim if self == :intern and position.winning_move() is none {
+    every peg: Peg {
+      if position.allows(:pin(peg)) {
+        result is some(:pin(target)) and leverage_of(position, target) >= leverage_of(position, peg)
+      }
+    }
+  }
+
   if position.winning_move() is some(move) { return move }
   if self == :intern and top_target(position) is some(peg) { return :pin(peg) }
   search.best_move(position, @foresight)
+}
+
+spec fn leverage_of(position: Position, peg: Peg) -> Int {
+  leverage.in_cloakroom(position.rack)[peg]
 }
 
 // The undecided coat that tips the most coalitions.
@@ -39,8 +52,11 @@ fn top_target(position: Position) -> Peg? {
 pub fn advise(position: Position) -> Move? {
   claim (result is none) == (position.outcome != :open)
   claim if result is some(move) { position.allows(move) }
+  claim every move: Move {
+    if position.wins_by(move) { result is some(advised) and position.wins_by(advised) }
+  }
 
-  if position.moves_left == Rival.baroness.foresight + 1 {
+  if position.moves_left == Rival.baroness.foresight + 1 and position.winning_move() is none {
     return search.best_move(position, position.moves_left)
   }
 

@@ -1,6 +1,7 @@
 import ./game { Game }
-import ./helpers { rack_of }
+import ./helpers { midgame, play, rack_of }
 import ./position { Outcome }
+import ./rack { Side }
 import ./summit { Summit, moves_until_bell }
 
 const votes: List<u8> = [30, 20, 1, 9, 5, 5, 5, 5, 5, 5, 5, 5]
@@ -57,6 +58,28 @@ test "every rival moves when every move loses, however far off the bell is" {
   rival = each(Rival.intern, :attache, :baroness)
   position = Position(rack_of(votes, "GG.. .... ...."), :rose, each(2, 30, 1_000_000))
   expect rival.choose(position) is some(move) and position.allows(move)
+}
+
+// Tries every line of play that's this many moves long.
+fn can_force_win(position: Position, side: Side, moves: Int) -> Bool {
+  if position.outcome != :open or moves == 0 { return position.outcome == :won(side) }
+  if position.turn == side {
+    position.moves().any(move => can_force_win(play(position, move), side, moves - 1))
+  } else {
+    position.moves().all(move => can_force_win(play(position, move), side, moves - 1))
+  }
+}
+
+// The lobby says that the attaché sees your next move, and the baroness two of yours.
+test "as far ahead as a rival is said to see, it takes any sure win and avoids any loss that it can" {
+  set_time_limit(120s)
+  (rival, moves) = each((Rival.attache, 2), (Rival.baroness, 4))
+  before = midgame(Summit.all[each(0..Summit.all.size)], u32(each(0..12)))
+  chosen = rival.choose(before) else panic("an open game has a move")
+  for side in Side.all {
+    expect can_force_win(play(before, chosen), side, moves - 1)
+      == can_force_win(before, side, moves)
+  }
 }
 
 // Opening is such an advantage that one game shows little, so each deal is played both ways round.
