@@ -17,16 +17,24 @@ pub fn Game.moves_made(self) -> Size { @positions.size - 1 }
 
 pub fn Game.now(self) -> read Position { @positions[@moves_made()] }
 
-pub fn Game.moves(self) -> List<Move> { @positions[1..].filter_map(position => position.last_move) }
+pub fn Game.moves(self) -> List<Move> {
+  claim result.size == @moves_made()
+  claim every step in 0..result.size { @positions[step + 1].last_move == result[step] }
+
+  @positions[1..].map(position => position.last_move else panic("only the start follows no move"))
+}
+
+// This game is the earlier one, and then that move.
+pub spec fn Game.extends(self, earlier: Game, move: Move) -> Bool {
+  @moves_made() == earlier.moves_made() + 1
+    and @positions[..@moves_made()] == earlier.positions
+    and @now().last_move == move
+}
 
 // Makes the move, or else says why not.
 pub fn Game.play(edit self, move: Move) -> Refusal? {
   claim result == (old self).now().refusal(move)
-  claim if result is none {
-    @moves_made() == (old self).moves_made() + 1 and @now().last_move == move
-  } else {
-    identical(self, old self)
-  }
+  claim if result is none { @extends(old self, move) } else { identical(self, old self) }
 
   if @now().refusal(move) is some(refusal) { return refusal }
   @positions.push(@now().after(move))

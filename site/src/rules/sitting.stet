@@ -29,29 +29,63 @@ pub fn Sitting.title(self) -> Text {
   if @scene is :puzzle(puzzle) { puzzle.title } else { @summit().title }
 }
 
-fn Sitting.start(self) -> Position {
+pub fn Sitting.start(self) -> Position {
+  claim if @scene is :summit(_, _) { result.moves_left == 30 and result.turn == @opener }
+  claim if @scene is :puzzle(_) { result.moves_left < 30 and result.turn == :gold }
+
   match @scene {
     :summit(summit, seed) => Position(summit.deal(seed), @opener, moves_until_bell)
     :puzzle(puzzle) => puzzle.start()
   }
 }
 
+pub spec fn Sitting.is_rivals_turn(self, position: Position) -> Bool {
+  @rival is not none and position.outcome == :open and position.turn == :rose
+}
+
 // The rival whose move it is, or none if it's a person's or the game is over.
 pub fn Sitting.rival_to_move(self, position: Position) -> Rival? {
+  claim if @is_rivals_turn(position) { result == @rival } else { result is none }
+
   if position.outcome == :open and position.turn == :rose { @rival } else { none }
 }
 
 // Saved moves may have been tampered with, so the game stops short at one that breaks a rule.
 pub fn Sitting.replay(self, moves: [Move]) -> Game {
+  claim result.positions[0] == @start() and result.moves_made() <= moves.size
+  claim every step in 0..result.moves_made() { result.positions[step + 1].last_move == moves[step] }
+  claim if result.moves_made() < moves.size { not result.now().allows(moves[result.moves_made()]) }
+
   var game = Game(@start())
-  for move in moves {
+  for made, move in moves {
+    invariant game.positions[0] == @start() and game.moves_made() == made
+    invariant every step in 0..made { game.positions[step + 1].last_move == moves[step] }
+
     if game.play(move) is not none { break }
   }
 
   game
 }
 
+// A game's sitting and its moves give back the whole game.
+pub proof fn a_saved_game_comes_back(sitting: Sitting, game: Game) {
+  require game.positions[0] == sitting.start()
+  claim sitting.replay(game.moves()) == game
+
+  spec loaded = sitting.replay(game.moves())
+  prove every step in 0..=loaded.moves_made() { loaded.positions[step] == game.positions[step] }
+  prove loaded.moves_made() == game.moves_made()
+}
+
 // How many moves Undo leaves: all that came before a person's latest one.
 pub fn Sitting.undo_point(self, game: Game) -> Size? {
+  claim if result is some(kept) {
+    kept < game.moves_made() and not @is_rivals_turn(game.positions[kept])
+  }
+
+  claim every step in 0..game.moves_made() {
+    @is_rivals_turn(game.positions[step]) or (result is some(kept) and step <= kept)
+  }
+
   game.positions[..game.moves_made()].find_last_where(position => @rival_to_move(position) is none)
 }
