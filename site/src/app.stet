@@ -1,4 +1,5 @@
 import widgets/tooltips
+import ./rules/board { Board }
 import ./session
 import ./views/briefing { Briefing }
 import ./views/cloakroom { Cloakroom }
@@ -8,6 +9,9 @@ import ./views/portrait { RivalCard }
 import ./views/prompt { Prompt }
 import ./views/puzzle_book { PuzzleBook }
 import ./views/tally { Tally }
+
+// No tap, drag or button makes a rival move. That only comes after the rival's pause for thought.
+claim before Board.reply() { session.let_rival_think returned _ }
 
 type Overlay = briefing | lobby | puzzles
 

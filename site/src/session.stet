@@ -1,10 +1,10 @@
-// The game that's being played, and everything that a player can do to it.
-import ./rules/game { Game }
+// The page's one board. Its rules are in rules/board.stet, and this adds the clock and the saving.
+import ./rules/board { Board }
 import ./rules/group { Peg }
-import ./rules/position { Move, Position, Refusal }
+import ./rules/position { Move, Position }
 import ./rules/puzzle { Puzzle }
 import ./rules/rack { Side }
-import ./rules/rival { Rival, advise }
+import ./rules/rival { Rival }
 import ./rules/sitting { Sitting, for_puzzle }
 import ./rules/standing { rank_delegations }
 import ./rules/summit { Summit }
@@ -13,33 +13,30 @@ import ./saving { SavedGame }
 // A rival waits this long, so that a person can see their own move land before the reply.
 const thinking_time = 900ms
 
-pub var sitting: Sitting = saving.last_game().sitting
-pub var game: Game = @sitting.replay(saving.last_game().moves)
+var board = Board(saving.last_game().sitting, moves: saving.last_game().moves)
 
-// The coat that has been picked out, to be pinned or swapped.
-pub var held: Peg? = none
-pub var refusal: Refusal? = none
-pub var hint: Move? = none
-
-// Once a game is over, the page can show how it stood after any number of moves.
-var reviewed_step: Int? = none
-
-pub live is_over = @game.now().outcome != :open
-pub live step: Int = @reviewed_step else @game.moves_made()
+pub live sitting = @board.sitting
+pub live game = @board.game
+pub live held = @board.held
+pub live refusal = @board.refusal
+pub live hint = @board.hint
+pub live is_over = @board.is_over()
+pub live step = @board.step()
 pub live shown: Position = @game.positions[@step]
 pub live standings = rank_delegations(@shown.rack)
 pub live most_tips = @standings.map(it => it.tips).max() else 0
-pub live thinker = @sitting.rival_to_move(@game.now())
-pub live can_move = not @is_over and @thinker is none
+pub live can_move = @board.can_move()
 pub live can_undo = @sitting.undo_point(@game) is not none
 
 task reply {
-  run while @thinker is not none
+  run while @board.is_rival_thinking()
   restart on @sitting
 
-  await sleep(thinking_time)
-  if @thinker is some(rival) and rival.choose(@game.now()) is some(move) { attempt(move) }
+  await let_rival_think()
+  if @board.reply() { record_move() }
 }
+
+pub fn let_rival_think() { await sleep(thinking_time) }
 
 pub fn convene(summit: Summit, rival: Rival?, opener: Side) {
   begin(Sitting { scene: :summit(summit, u32(Random.below(u32.max_value()))), rival, opener })
@@ -54,72 +51,34 @@ pub fn play_again() {
 }
 
 fn begin(next: Sitting) {
-  @sitting = next
-  @game = next.replay([])
-  settle()
+  @board = Board(next)
+  save_game()
 }
 
-// The move that a tap on this peg would try.
-pub fn move_to(peg: Peg) -> Move? {
-  from = try @held
-
-  // Someone who's told to swap a coat may well tap it first, and doesn't mean to pin it.
-  if from == peg and @hint is not some(:swap(_, _)) { return :pin(peg) }
-  if @shown.rack.room.are_neighbors(from, peg) { :swap(from, peg) } else { none }
-}
+pub fn move_to(peg: Peg) -> Move? { @board.move_to(peg) }
 
 pub fn tap(peg: Peg) {
-  match move_to(peg) {
-    none => hold(peg)
-    some(:pin(_)) if @shown.rack.coats[peg].ribbon is not none => let_go()
-    some(move) => attempt(move)
-  }
+  if @board.tap(peg) { record_move() }
 }
 
-// A drag can only swap. Dropped anywhere but on a neighbor, the coat goes back to its peg.
 pub fn drop_on(target: Peg?) {
-  if target is some(peg) and move_to(peg) is some(:swap(from, to)) {
-    attempt(:swap(from, to))
-  } else {
-    let_go()
-  }
+  if @board.drop_on(target) { record_move() }
 }
 
-pub fn hold(peg: Peg) {
-  let_go()
-  if @can_move { @held = peg }
-}
+pub fn hold(peg: Peg) { @board.hold(peg) }
 
-pub fn let_go() {
-  @held = none
-  @refusal = none
-  @hint = none
-}
+pub fn let_go() { @board.let_go() }
 
-pub fn review(moves_made: Int) {
-  if @is_over { @reviewed_step = moves_made.clamp(0, @game.moves_made()) }
-}
+pub fn review(moves_made: Int) { @board.review(moves_made) }
 
-pub fn ask_for_hint() {
-  if not @can_move { return }
-  move = advise(@game.now()) else return
-  match move {
-    :pin(peg) | :swap(peg, _) => hold(peg)
-  }
-
-  @hint = move
-}
+pub fn ask_for_hint() { @board.ask_for_hint() }
 
 pub fn undo() {
-  kept = @sitting.undo_point(@game) else return
-  @game = @sitting.replay(@game.moves()[..kept])
-  settle()
+  if @board.undo() { save_game() }
 }
 
-fn attempt(move: Move) {
-  @refusal = @game.play(move)
-  if @refusal is not none { return }
-  settle()
+fn record_move() {
+  save_game()
   if @game.now().outcome == :won(:gold) { record_win() }
 }
 
@@ -131,9 +90,6 @@ fn record_win() {
   }
 }
 
-// This follows every change to the game.
-fn settle() {
-  let_go()
-  @reviewed_step = none
+fn save_game() {
   saving.keep_game(SavedGame { sitting: @sitting, moves: @game.moves() })
 }

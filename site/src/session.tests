@@ -117,3 +117,29 @@ test "following a hint to swap an undecided coat doesn't pin it by accident" {
   swap(tab, "Lirrin", "Arvenia")
   expect on_peg(tab, 5) == "Lirrin, 1 vote, undecided"
 }
+
+test "taps and Escape neither move for a thinking rival nor hold them up" {
+  tab = open_game(Sitting { ..first_visit, rival: :intern })
+  pin(tab, ["Borduk"])
+  wait(600ms)
+  pin(tab, ["Hesper"])
+  swap(tab, "Arvenia", "Galdor")
+  expect tab.is_disabled("Hint") and tab.count(css(".held")) == 0 and tab.count(css(".offer")) == 0
+  tab.press("escape")
+  expect tab.texts(css(".bell")) == ["29 moves left"]
+  wait(400ms)
+  tab.click("Minutes")
+  expect tab.texts(css(".minutes li")) == ["You pinned Borduk.", "The Intern pinned Elsmark."]
+}
+
+test "every rival plays the last move before the bell" {
+  var moves = List<Move>()
+  for made in 0..29 {
+    moves.push(if made % 2 == 0 { :swap(0, 1) } else { :swap(2, 3) })
+  }
+
+  rival = each(Rival.intern, :attache, :baroness)
+  tab = open_game(Sitting { ..first_visit, rival }, moves: moves)
+  wait(1s)
+  expect prompt(tab) == "Deadlock. The bell rang before anyone joined up a majority."
+}

@@ -31,6 +31,14 @@ pub spec fn Game.extends(self, earlier: Game, move: Move) -> Bool {
     and @now().last_move == move
 }
 
+// The game as it was after this many moves.
+pub fn Game.up_to(self, step: Size) -> Game {
+  require step <= @moves_made()
+  claim result.positions == @positions[..step + 1]
+
+  Game { positions: @positions[..step + 1] }
+}
+
 // Makes the move, or else says why not.
 pub fn Game.play(edit self, move: Move) -> Refusal? {
   claim result == (old self).now().refusal(move)

@@ -1,0 +1,201 @@
+// The game that's being played, and what a tap, a drag, a hint, Undo or a rival can do to it.
+import ./game { Game }
+import ./group { Peg }
+import ./position { Move, Refusal }
+import ./rival { advise }
+import ./sitting { Sitting }
+
+// `held` is the coat that has been picked out, to be pinned or swapped. Once a game is over,
+// `reviewed_step` can show how it stood after any number of moves.
+pub type Board {
+  pub readonly sitting: Sitting,
+  pub readonly game: Game,
+  pub readonly held: Peg? = none,
+  pub readonly refusal: Refusal? = none,
+  pub readonly hint: Move? = none,
+  reviewed_step: Size? = none,
+}
+  // This is all that `a_saved_game_comes_back` asks of a game.
+  claim @game.positions[0] == @sitting.start()
+  claim if @held is not none or @hint is not none { is_persons_turn(@sitting, @game) }
+  claim if @hint is some(move) { @game.now().allows(move) }
+  claim if @reviewed_step is some(step) {
+    @game.now().outcome != :open and step <= @game.moves_made()
+  }
+
+spec fn is_persons_turn(sitting: Sitting, game: Game) -> Bool {
+  game.now().outcome == :open and (game.now().turn == :gold or sitting.rival is none)
+}
+
+spec fn Board.has_same_game(self, earlier: Board) -> Bool {
+  @sitting == earlier.sitting and identical(@game, earlier.game)
+}
+
+spec fn Board.has_played(self, earlier: Board, move: Move) -> Bool {
+  @sitting == earlier.sitting and @game.extends(earlier.game, move)
+}
+
+pub fn Board.new(sitting: Sitting, moves: [Move] = []) -> Board {
+  claim result.sitting == sitting and result.game == sitting.replay(moves)
+
+  Board { sitting, game: sitting.replay(moves) }
+}
+
+pub fn Board.is_over(self) -> Bool { @game.now().outcome != :open }
+
+pub fn Board.is_rival_thinking(self) -> Bool {
+  // An open game always waits for someone who can move.
+  claim result == (@game.now().outcome == :open and not is_persons_turn(@sitting, @game))
+
+  @sitting.rival_to_move(@game.now()) is not none
+}
+
+pub fn Board.can_move(self) -> Bool {
+  claim result == is_persons_turn(@sitting, @game)
+
+  not @is_over() and not @is_rival_thinking()
+}
+
+// How many moves led to the position that's shown.
+pub fn Board.step(self) -> Size {
+  claim result <= @game.moves_made()
+  claim if @game.now().outcome == :open { result == @game.moves_made() }
+
+  @reviewed_step else @game.moves_made()
+}
+
+// The move that a tap on this peg would try.
+pub fn Board.move_to(self, peg: Peg) -> Move? {
+  from = try @held
+
+  // Someone who's told to swap a coat may well tap it first, and doesn't mean to pin it.
+  if from == peg and @hint is not some(:swap(_, _)) { return :pin(peg) }
+  if @game.now().rack.room.are_neighbors(from, peg) { :swap(from, peg) } else { none }
+}
+
+// Returns true if it made a move, as `drop_on` and `reply` do.
+pub fn Board.tap(edit self, peg: Peg) -> Bool {
+  spec before = old self
+  spec from = before.held else peg
+  spec meant = if from == peg { Move.pin(peg) } else { Move.swap(from, peg) }
+  spec is_following_hint = from == peg and before.hint is some(:swap(_, _))
+  claim result
+    == (before.held is not none and before.game.now().allows(meant) and not is_following_hint)
+  claim if result { @has_played(before, meant) } else { @has_same_game(before) }
+  claim if result { is_persons_turn(before.sitting, before.game) }
+  claim if before.held is none and is_persons_turn(before.sitting, before.game) { @held == peg }
+
+  match @move_to(peg) {
+    none => @hold(peg)
+    some(:pin(_)) if @game.now().rack.coats[peg].ribbon is not none => @let_go()
+    some(move) => return @attempt(move)
+  }
+
+  false
+}
+
+// A drag can only swap. Dropped anywhere but on a neighbor, the coat goes back to its peg.
+pub fn Board.drop_on(edit self, target: Peg?) -> Bool {
+  spec before = old self
+  claim if before.held is some(from)
+      and target is some(to)
+      and before.game.now().allows(:swap(from, to)) {
+    result and @has_played(before, :swap(from, to))
+  } else {
+    not result and @has_same_game(before)
+  }
+
+  claim if result { is_persons_turn(before.sitting, before.game) }
+
+  if target is some(peg) and @move_to(peg) is some(:swap(from, to)) {
+    return @attempt(:swap(from, to))
+  }
+
+  @let_go()
+  false
+}
+
+pub fn Board.hold(edit self, peg: Peg) {
+  claim @has_same_game(old self)
+  claim if is_persons_turn(@sitting, @game) { @held == peg }
+
+  @let_go()
+  if @can_move() { @held = peg }
+}
+
+pub fn Board.let_go(edit self) {
+  claim @has_same_game(old self) and @held is none
+
+  @held = none
+  @refusal = none
+  @hint = none
+}
+
+pub fn Board.review(edit self, moves_made: Int) {
+  claim @has_same_game(old self)
+  claim if @is_over() and 0 <= moves_made <= @game.moves_made() { @step() == moves_made }
+
+  if @is_over() { @reviewed_step = moves_made.clamp(0, @game.moves_made()) }
+}
+
+pub fn Board.ask_for_hint(edit self) {
+  claim @has_same_game(old self)
+  claim (@hint is not none) == is_persons_turn(@sitting, @game)
+  claim if @hint is not none { @hint == advise(@game.now()) }
+
+  if not @can_move() { return }
+  move = advise(@game.now()) else return
+  match move {
+    :pin(peg) | :swap(peg, _) => @hold(peg)
+  }
+
+  @hint = move
+}
+
+// Returns false if no person has moved yet.
+pub fn Board.undo(edit self) -> Bool {
+  spec before = old self
+  claim if before.sitting.undo_point(before.game) is some(kept) {
+    result and @sitting == before.sitting and @game.positions == before.game.positions[..kept + 1]
+  } else {
+    not result and @has_same_game(before)
+  }
+
+  claim if result { is_persons_turn(@sitting, @game) }
+
+  kept = @sitting.undo_point(@game) else return false
+  self = Board { sitting: @sitting, game: @game.up_to(kept) }
+  true
+}
+
+// Plays the rival's move, if it's their turn.
+pub fn Board.reply(edit self) -> Bool {
+  spec before = old self
+  claim result == before.is_rival_thinking()
+  claim if result {
+    before.sitting.rival is some(rival)
+      and rival.choose(before.game.now()) is some(chosen)
+      and @has_played(before, chosen)
+  } else {
+    @has_same_game(before)
+  }
+
+  claim not @is_rival_thinking()
+
+  rival = @sitting.rival_to_move(@game.now()) else return false
+  move = rival.choose(@game.now()) else return false
+  @game.play(move) is none
+}
+
+fn Board.attempt(edit self, move: Move) -> Bool {
+  // A person's moves all come through here, so this binds a control that's added later too.
+  proved require is_persons_turn(@sitting, @game)
+  claim result == (old self).game.now().allows(move)
+  claim if result { @has_played(old self, move) } else { @has_same_game(old self) }
+
+  @refusal = @game.play(move)
+  if @refusal is not none { return false }
+  @held = none
+  @hint = none
+  true
+}
