@@ -15,7 +15,11 @@ pub fn Game.new(take start: Position) -> Game { Game { positions: [start] } }
 
 pub fn Game.moves_made(self) -> Size { @positions.size - 1 }
 
-pub fn Game.now(self) -> read Position { @positions[@moves_made()] }
+pub fn Game.now(self) -> read Position {
+  claim @positions.last() == result
+
+  @positions[@moves_made()]
+}
 
 pub fn Game.moves(self) -> List<Move> {
   claim result.size == @moves_made()

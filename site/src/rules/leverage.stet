@@ -6,7 +6,7 @@ import ./rack { Rack }
 pub const coalitions_of_others = group_count / 2
 
 // Whether a coalition would win if it all wore one ribbon, with the coats hanging as they do now.
-fn carries(rack: Rack, coalition: Group) -> Bool {
+pub fn carries(rack: Rack, coalition: Group) -> Bool {
   claim result == any bloc: Group {
     is_within(bloc, coalition)
       and rack.room.is_connected(bloc)

@@ -54,11 +54,18 @@ pub fn Position.refusal(self, move: Move) -> Refusal? {
   }
 }
 
+spec fn Position.has_just_swapped(self, a: Peg, b: Peg) -> Bool {
+  @last_move is some(:swap(c, d)) and min(a, b) == min(c, d) and max(a, b) == max(c, d)
+}
+
 pub fn Position.allows(self, move: Move) -> Bool {
-  // Nothing is refused but what the rules forbid.
-  claim if @outcome == :open and move is :pin(peg) and @rack.coats[peg].ribbon is none { result }
-  claim if @outcome == :open and move is :swap(a, b) and @rack.room.are_neighbors(a, b) {
-    result or (@last_move is some(last) and last.touches(a) and last.touches(b))
+  // It refuses all that the rules forbid, and nothing else.
+  claim if move is :pin(peg) {
+    result == (@outcome == :open and @rack.coats[peg].ribbon is none)
+  }
+
+  claim if move is :swap(a, b) {
+    result == (@outcome == :open and @rack.room.are_neighbors(a, b) and not @has_just_swapped(a, b))
   }
 
   @refusal(move) is none

@@ -1,5 +1,5 @@
 // Each delegation's votes beside its leverage, for the table and the chart.
-import ./group { Peg, all_pegs, everyone, has, only, without }
+import ./group { Group, Peg, all_pegs, everyone, has, only, peg_count, without }
 import ./leverage
 import ./rack { Coat, Rack, Side }
 
@@ -15,6 +15,14 @@ pub data Standing {
 
 // They're listed from the most votes to the fewest.
 pub fn rank_delegations(rack: Rack) -> List<Standing> {
+  // The table, the gauges and the chart all read these, so each count has to stay with its coat.
+  claim result.size == peg_count and result.all_distinct(entry => entry.peg)
+  claim every entry in result {
+    entry.coat == rack.coats[entry.peg] and entry.tips == leverage.in_cloakroom(rack)[entry.peg]
+  }
+
+  claim every rank in 1..result.size { result[rank - 1].coat.votes >= result[rank].coat.votes }
+
   tips = leverage.in_cloakroom(rack)
   paper_tips = leverage.on_paper(rack)
   found = all_pegs.map(peg => Standing {
@@ -34,8 +42,19 @@ pub fn percent(part: Int, whole: Int) -> F64 { 100.0 * F64(part) / F64(whole) }
 // How many times its share of the votes a delegation's share of the leverage is.
 pub fn Standing.punch(self) -> F64 { @leverage_share / @vote_share }
 
+spec fn is_needed(rack: Rack, bloc: Group, peg: Peg) -> Bool {
+  has(bloc, peg) and not leverage.carries(rack, without(bloc, only(peg)))
+}
+
 // The smallest delegation that a winning side couldn't have done without.
 pub fn linchpin(rack: Rack, side: Side) -> Peg? {
+  claim if result is some(peg) { is_needed(rack, rack.bloc(side), peg) }
+  claim every other: Peg {
+    if is_needed(rack, rack.bloc(side), other) {
+      result is some(peg) and rack.coats[peg].votes <= rack.coats[other].votes
+    }
+  }
+
   bloc = rack.bloc(side)
   needed = all_pegs.filter(
     peg => has(bloc, peg) and not rack.is_majority(rack.strongest(without(bloc, only(peg))))
