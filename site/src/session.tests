@@ -143,3 +143,26 @@ test "every rival plays the last move before the bell" {
   wait(1s)
   expect prompt(tab) == "Deadlock. The bell rang before anyone joined up a majority."
 }
+
+test "a reload keeps a rival's reply, an Undo and a new game" {
+  tab = open_tab("/")
+  pin(tab, ["Lirrin"])
+  wait(1s)
+  tab.reload()
+  expect tab.texts(css(".bell")) == ["28 moves left"]
+  tab.click("Undo")
+  tab.reload()
+  expect tab.texts(css(".bell")) == ["30 moves left"]
+  tab.click("Puzzles")
+  tab.click(css("strong", text: "Two Doors"))
+  tab.reload()
+  expect tab.texts(css("h2")) == ["Two Doors"]
+}
+
+test "Undo from the middle of a replay takes back only the last move, and shows where that leaves it" {
+  tab = open_hall()
+  pin(tab, ["Arvenia", "Fenwald", "Elsmark", "Ixmoor", "Borduk", "Jorvia", "Galdor"])
+  tab.type("Replay", "2")
+  tab.click("Undo")
+  expect tab.count(css(".coat .ribbon")) == 6 and tab.texts(css(".bell")) == ["24 moves left"]
+}

@@ -1,4 +1,4 @@
-import test_tabs { css, wait }
+import test_tabs { css, open_tab, wait }
 import ../rules/delegation { Delegation }
 import ../playing { coat, on_peg, open_hall, prompt }
 
@@ -48,4 +48,27 @@ test "the keyboard can pin and swap" {
   tab.focus(coat("Arvenia"))
   for key in ["enter", "enter", "enter", "tab", "enter"] { tab.press(key) }
   expect on_peg(tab, 1) == "Arvenia, 19 votes, gold"
+}
+
+test "a finger that rests on a coat can drag it, and the swap is saved" {
+  set_time_limit(120s)
+  tab = open_hall()
+  tab.finger_down(coat("Lirrin"), 40.0, 40.0)
+  wait(1s)
+  tab.finger_move(coat("Hesper"), 40.0, 40.0)
+  tab.finger_up()
+  expect prompt(tab) == "Rose to move. Pick a coat, to pin it or swap it."
+  tab.reload()
+  expect on_peg(tab, 6) == "Lirrin, 1 vote, undecided"
+}
+
+test "a drag that outlasts a person's turn doesn't move for the rival" {
+  set_time_limit(120s)
+  tab = open_tab("/")
+  tab.point_at(coat("Lirrin"), 40.0, 40.0)
+  tab.pointer_down()
+  tab.point_at(coat("Hesper"), 40.0, 40.0)
+  tab.press_in(coat("Lirrin"), "enter")
+  tab.pointer_up()
+  expect prompt(tab) == "The Attaché is counting heads… You pinned Lirrin."
 }

@@ -69,3 +69,20 @@ test "friends who play again take turns to open" {
   expect prompt(tab) == "Rose to move. Pick a coat, to pin it or swap it."
   expect tab.count(css(".coat .ribbon")) == 0
 }
+
+test "a quicker win replaces the record, which outlasts a reload" {
+  pin(open_game(first_visit, moves: nearly_won + [Move.pin(11), Move.pin(4)]), ["Galdor"])
+  tab = open_game(first_visit, moves: nearly_won)
+  pin(tab, ["Galdor"])
+  tab.reload()
+  tab.click("New summit")
+  expect tab.texts(css(".honor")) == ["Beaten here in 7 moves"]
+}
+
+test "beating a friend earns nothing" {
+  tab = open_game(Sitting { ..first_visit, rival: none }, moves: nearly_won)
+  pin(tab, ["Galdor"])
+  expect prompt(tab).starts_with("Gold carried the vote.")
+  tab.click("New summit")
+  expect tab.count(css(".honor")) == 0
+}
