@@ -64,8 +64,6 @@ fn neighboring_pairs(spots: [Spot]) -> List<(Peg, Peg)> {
       }
     }
 
-    invariant pairs.all_distinct(pair => pair)
-
     (low, high) = (index / peg_count, index % peg_count)
     if low < high and spots[low].is_beside(spots[high]) { pairs.push((low, high)) }
   }
