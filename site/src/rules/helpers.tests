@@ -51,7 +51,8 @@ pub fn midgame(summit: Summit, seed: u32) -> Position {
   var dice = random.new(seed)
   var position = Position(summit.deal(seed), :gold, 30)
   for _ in 0..6 + dice.below(24) {
-    moves = position.moves()
+    pins = position.moves().filter(move => move is :pin(_))
+    moves = if dice.below(3) == 0 and not pins.is_empty() { pins } else { position.moves() }
     next = play(position, moves[dice.below(moves.size)])
     if next.outcome == :open { position = next }
   }

@@ -74,12 +74,24 @@ fn can_force_win(position: Position, side: Side, moves: Int) -> Bool {
 test "as far ahead as a rival is said to see, it takes any sure win and avoids any loss that it can" {
   set_time_limit(120s)
   (rival, moves) = each((Rival.attache, 2), (Rival.baroness, 4))
-  before = midgame(Summit.all[each(0..Summit.all.size)], u32(each(0..12)))
-  chosen = rival.choose(before) else panic("an open game has a move")
-  for side in Side.all {
-    expect can_force_win(play(before, chosen), side, moves - 1)
-      == can_force_win(before, side, moves)
+  var close_calls = 0
+  for seed in 0..400 {
+    before = midgame(Summit.all[seed % Summit.all.size], u32(seed))
+    chosen = rival.choose(before) else panic("an open game has a move")
+    for side in Side.all {
+      expect can_force_win(play(before, chosen), side, moves - 1)
+        == can_force_win(before, side, moves)
+    }
+
+    other = before.turn.other()
+    hasty = search.best_move(before, moves - 1) else panic("an open game has a move")
+    if can_force_win(play(before, hasty), other, moves - 1) != can_force_win(before, other, moves) {
+      close_calls += 1
+    }
   }
+
+  // Some of these positions have to be lost by a rival who sees one move less.
+  expect close_calls > 0
 }
 
 // Opening is such an advantage that one game shows little, so each deal is played both ways round.

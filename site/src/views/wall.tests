@@ -49,11 +49,27 @@ fn pools(tab: BrowserTab, layer: Str) -> Text {
 const gold = ".territory.side-gold"
 const rose = ".territory.side-rose"
 
-test "in every room, a dotted line joins each pair of neighbors and no others" {
+// Each peg's distance from the left of the wall, rail by rail.
+table places_by_hand(summit: Summit) -> Str {
+  :hotel => "140 300 460 620 / 220 380 540 700 / 140 300 460 620"
+  :opera => "180 340 500 660 / 100 260 580 740 / 180 340 500 660"
+  :lodge => "260 420 580 / 180 340 500 660 / 100 260 420 580 740"
+  :ferry => "100 260 420 580 740 / 340 500 / 100 260 420 580 740"
+}
+
+fn places(tab: BrowserTab) -> Text {
+  pegs = buttons(tab)
+  [124.0, 320.0, 516.0]
+    .map(y => pegs.filter(it => (it.y - y).abs() < 1.0).map(it => it.x.to_fixed(0)).join(" "))
+    .join(" / ")
+}
+
+test "every room is drawn to its plan, with a dotted line between neighbors and no others" {
   set_time_limit(120s)
   summit = Summit.all[each(0..Summit.all.size)]
   tab = open_game(Sitting { scene: :summit(summit, 1), rival: none })
   expect tab.attribute(css(".wall svg"), "viewBox") == "0 0 840 630"
+  expect places(tab) == places_by_hand(summit)
   expect lines(tab, ".whispers") == pairs_by_hand(summit)
   expect tab.count(css(".territory *")) == 0
 }
