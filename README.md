@@ -26,27 +26,39 @@ The page is written in Stet, whose pages are experimental. It has been tried onl
 
 ## The rules that it keeps
 
-These are proved, for any plan of a room and any votes. The claims are in site/src/rules.
+These are proved, for any votes and any plan of a room that has two pairs of neighbors. The build refuses a plan with fewer. The claims are in site/src/rules, apart from one in app.stet.
 
 | Rule | Where |
 |-|-|
 | A side has won exactly when some connected group of coats wears its ribbon and holds strictly more than half the votes. Both sides can't have won. | room, rack, position |
+| The list that the board draws its lines from has every pair of neighbors once, and no other pair. | room |
+| Every position has one coat for each of the twelve delegations, in any deal or puzzle. | summit, position |
 | Leverage is the exact number of coalitions that a delegation tips, by either measure. | leverage |
-| Whenever a move would complete a rival's majority, the rival chooses such a move. It never chooses one that's against the rules. | rival |
+| The list behind the table and the chart has every coat once, with its own leverage, in order of votes. The kingmaker is the smallest member that the bloc needed. | standing |
+| Whenever a move would complete a rival's majority, the rival chooses such a move. It never chooses one that's against the rules. The same goes for a hint. | rival |
+| Until the game is over, a rival or a hint always finds a move. A rival's search ends, and doesn't panic unless it runs out of memory or stack. | position, search, rival |
+| When the Intern can't win at once, they pin an undecided coat with the most leverage, if one is left. | rival |
 | Whatever the reply to a swap is, neither coat is back where it was. | position |
 | A pin marks one undecided coat, a swap exchanges two neighbors, no other coat changes, and the turn passes. While the game is open, no such move is refused but the reverse of the last swap. | position |
-| Each position in a game follows from the one before by such a move, even in a game that's loaded from storage. | game |
+| A summit starts with 30 moves, each move uses one, and it's a deadlock if nobody has won when they run out. | sitting, position |
+| Each position in a game follows from the one before by such a move, even in a game that's loaded from storage. A game's setup and its list of moves give back the same game. | game, sitting |
+| A tap or a drag makes just the move that it points at, and only on a person's turn. A hint or the replay never changes the game. | board |
+| Undo goes back to just before a person's latest move, and makes no move of its own. | sitting, board |
+| A rival's reply is one move, which is the one that it chose. It comes only after the rival's pause, so no control makes it. | board, app |
 
-These are only tested:
+The proofs stop short of these, which are only tested:
 
-- Which pegs count as neighbors, which all of the proofs take as given, and that each deal has every delegation once.
-- That a rival always has a move, picks targets by leverage, and plays as well as its description says.
-- That each puzzle has just one solution, and that the Baroness refutes every other first move. The tests try every line of play.
-- All that the page draws and does: the tally, the table, the chart and its percents, the kingmaker, playing the rival's chosen move, dragging, Undo, hints and saving. Page tests compare the figures with ones that were worked out separately.
+- **Which pegs count as neighbors,** which all of the proofs take as given. All four rooms are compared with lists made by hand.
+- **How well the Attaché and the Baroness play,** beyond taking a win, and that they weigh leverage. Each is compared with a search of every line of play, in 400 positions.
+- **The puzzles:** that each has just one solution, and that the Baroness refutes every other first move. The tests try every line of play.
+- **The wiring:** that each control calls the right rule with the right peg, that a rival's pause begins on its turn and lasts under a second, that each change is written to storage and read back, and that wins are recorded.
+- **All that the page draws and says:** where the pegs, lines and colors are, the tally, the warnings, the table, and the chart with its percents and its Banzhaf marks. Page tests compare the figures with ones that were worked out separately.
+
+A saved game is checked as it's loaded, and stops short at a move that breaks a rule. Nothing checks that a rival's saved moves are the ones that it would have chosen. The proofs also trust Stet's own libraries, and its model of how a page runs.
 
 ## The code
 
-site/src/rules has the game, with no vars or views. Beside it, session.stet has the state, saving.stet what's stored, words.stet and banter.stet the sentences, and views/ the drawing.
+site/src/rules has the game, with no vars or views, and its board.stet has what each control does. Beside that folder, session.stet holds the board and times the rival, saving.stet has what's stored, words.stet and banter.stet the sentences, and views/ the drawing.
 
 The page uses Stet's look, dialog, tabs, tooltips, icons and data table, and the dragging helper of extra/sortable. It leaves out these parts:
 
