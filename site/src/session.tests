@@ -166,3 +166,12 @@ test "Undo from the middle of a replay takes back only the last move, and shows 
   tab.click("Undo")
   expect tab.count(css(".coat .ribbon")) == 6 and tab.texts(css(".bell")) == ["24 moves left"]
 }
+
+test "a reload keeps a tab's game, though another tab has opened a puzzle" {
+  first = open_hall()
+  pin(first, ["Lirrin", "Drevia", "Hesper"])
+  second = open_game(for_puzzle(:two_doors))
+  pin(second, ["Calmora"])
+  first.reload()
+  expect first.texts(css(".bell")) == ["27 moves left"]
+}
