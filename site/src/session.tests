@@ -1,4 +1,4 @@
-import test_tabs { css, open_tab, wait }
+import test_tabs { BrowserTab, css, open_tab, wait }
 import ./playing { coat, on_peg, open_game, open_hall, pin, prompt, swap }
 import ./rules/sitting { first_visit }
 
@@ -174,4 +174,35 @@ test "a reload keeps a tab's game, though another tab has opened a puzzle" {
   pin(second, ["Calmora"])
   first.reload()
   expect first.texts(css(".bell")) == ["27 moves left"]
+}
+
+type Errand = look | move | undo | puzzle
+
+fn run(tab: BrowserTab, errand: Errand, target: Text) {
+  match errand {
+    :look => {}
+    :move => pin(tab, [target])
+    :undo => tab.click("Undo")
+    :puzzle => {
+      tab.click("Puzzles")
+      tab.click(css("strong", text: "Two Doors"))
+    }
+  }
+}
+
+fn pegs(tab: BrowserTab) -> List<Text> { List.filled_by(12, peg => on_peg(tab, peg)) }
+
+test "whatever two tabs do, a reload changes neither, and a new tab resumes the one that changed last" {
+  set_time_limit(120s)
+  first = open_game(Sitting { ..first_visit, rival: none }, moves: [:pin(0)])
+  second = open_tab("/")
+  run(first, each(Errand.look, :move, :undo, :puzzle), "Lirrin")
+  run(second, each(Errand.move, :undo, :puzzle), "Drevia")
+  for tab in [second, first] {
+    before = pegs(tab)
+    tab.reload()
+    expect pegs(tab) == before
+  }
+
+  expect pegs(open_tab("/")) == pegs(second)
 }
