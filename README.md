@@ -8,7 +8,7 @@ There are four cloakrooms, three rivals and eight puzzles, and two people can sh
 - **To swap,** tap any coat and then a neighbor, or drag it there. Tab and Enter work too, and Escape lets go.
 - **Afterward,** slide Replay to see how each swap moved the leverage.
 
-The browser remembers your game, your quickest wins and the puzzles that you've solved. Hints and Undo don't count against you.
+The browser remembers your game, your quickest wins and the puzzles that you've solved. Each tab keeps its own game through a reload, and a new tab resumes the one that changed last. Hints and Undo don't count against you.
 
 The page is written in Stet, whose pages are experimental. It has been tried only in Chromium, and these commands need Node 22.15 or later.
 

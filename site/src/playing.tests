@@ -1,14 +1,14 @@
 // Steps that the page tests share.
 import json
-import test_tabs { BrowserTab, css, open_tab }
+import test_tabs { BrowserTab, css, open_blank_tab }
 import ./rules/position { Move }
 import ./rules/sitting { Sitting, first_visit }
 import ./saving { SavedGame }
 
 pub fn open_game(sitting: Sitting, moves: List<Move> = []) -> BrowserTab {
-  tab = open_tab("/")
+  tab = open_blank_tab()
   tab.store(:local, "game", json.encode(SavedGame { sitting, moves }))
-  tab.reload()
+  tab.visit("/")
   tab
 }
 

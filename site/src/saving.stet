@@ -16,11 +16,18 @@ Honors is Json
 
 live honors_slot = storage.slot("honors", Honors {})
 live game_slot = storage.slot("game", SavedGame { sitting: first_visit })
+live tab_slot = storage.slot("tab-game", SavedGame { sitting: first_visit }, area: :tab)
 
-// Each tab plays its own game, and the next visit resumes whichever moved last.
-pub fn last_game() -> SavedGame { @game_slot.value }
+// Each tab keeps its own game through a reload, and a new tab resumes whichever changed last.
+pub fn last_game() -> SavedGame { @tab_slot.found else @game_slot.value }
 
-pub fn keep_game(saved: SavedGame) { @game_slot.set(saved) }
+pub fn keep_game(saved: SavedGame) {
+  @tab_slot.set(saved)
+  @game_slot.set(saved)
+}
+
+// The game that a tab opens with is its own, even before it has moved.
+task adopt_game { @tab_slot.set(last_game()) }
 
 pub fn quickest_win(summit: Summit, rival: Rival) -> Int? {
   wins = @honors_slot.value.wins.filter(win => win.summit == summit and win.rival == rival)

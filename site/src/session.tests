@@ -50,8 +50,17 @@ test "a saved game stops short at a move that breaks a rule" {
 test "a save that can't be read gives a fresh game" {
   tab = open_tab("/")
   tab.store(:local, "game", "mothballs")
+  tab.store(:tab, "tab-game", each(none, some("mothballs")))
   tab.reload()
   expect on_peg(tab, 5) == "Lirrin, 1 vote, undecided"
+}
+
+test "a tab whose own save is missing or can't be read resumes the latest game" {
+  tab = open_hall()
+  pin(tab, ["Lirrin"])
+  tab.store(:tab, "tab-game", each(none, some("mothballs")))
+  tab.reload()
+  expect on_peg(tab, 5) == "Lirrin, 1 vote, gold"
 }
 
 test "two tabs whose rivals think at the same time each keep their own game" {
