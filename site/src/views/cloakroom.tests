@@ -72,3 +72,15 @@ test "a drag that outlasts a person's turn doesn't move for the rival" {
   tab.pointer_up()
   expect prompt(tab) == "The Attaché is counting heads… You pinned Lirrin."
 }
+
+test "a drag never swaps a coat that wasn't dragged" {
+  set_time_limit(120s)
+  tab = open_hall()
+  tab.point_at(coat("Lirrin"), 40.0, 40.0)
+  tab.pointer_down()
+  tab.point_at(coat("Hesper"), 40.0, 40.0)
+  tab.press_in(coat("Drevia"), "enter")
+  tab.pointer_up()
+  expect on_peg(tab, 11) == "Drevia, 13 votes, undecided"
+  expect prompt(tab) == nothing_has_happened
+}
