@@ -61,8 +61,8 @@ pub fn tap(peg: Peg) {
   if @board.tap(peg) { record_move() }
 }
 
-pub fn drop_on(target: Peg?) {
-  if @board.drop_on(target) { record_move() }
+pub fn drop_on(dragged: Peg, target: Peg?) {
+  if @board.drop_on(dragged, target) { record_move() }
 }
 
 pub fn hold(peg: Peg) { @board.hold(peg) }

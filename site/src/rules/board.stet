@@ -95,12 +95,12 @@ pub fn Board.tap(edit self, peg: Peg) -> Bool {
 }
 
 // A drag can only swap. Dropped anywhere but on a neighbor, the coat goes back to its peg.
-pub fn Board.drop_on(edit self, target: Peg?) -> Bool {
+pub fn Board.drop_on(edit self, dragged: Peg, target: Peg?) -> Bool {
   spec before = old self
-  claim if before.held is some(from)
+  claim if before.held == dragged
       and target is some(to)
-      and before.game.now().allows(:swap(from, to)) {
-    result and @has_played(before, :swap(from, to))
+      and before.game.now().allows(:swap(dragged, to)) {
+    result and @has_played(before, :swap(dragged, to))
   } else {
     not result and @has_same_game(before)
   }

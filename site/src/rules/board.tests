@@ -2,7 +2,7 @@ import ./rack { Side }
 import ./rival { Rival }
 import ./sitting { first_visit }
 
-type Gesture = tap(Peg) | pin(Peg) | drag(Peg, Peg?) | drop(Peg?) | hint | undo | wait
+type Gesture = tap(Peg) | pin(Peg) | drag(Peg, Peg?) | drop(Peg, Peg?) | hint | undo | wait
 type Gestures = List<Gesture> where it.size <= 24
 
 test "whatever a person does, each of the rival's moves is the one that it would choose" (
@@ -17,9 +17,9 @@ test "whatever a person does, each of the rival's moves is the one that it would
       :pin(peg) => for _ in 0..2 { _ = board.tap(peg) }
       :drag(from, to) => {
         board.hold(from)
-        _ = board.drop_on(to)
+        _ = board.drop_on(from, to)
       }
-      :drop(to) => _ = board.drop_on(to)
+      :drop(from, to) => _ = board.drop_on(from, to)
       :hint => board.ask_for_hint()
       :undo => _ = board.undo()
       :wait => _ = board.reply()

@@ -16,6 +16,7 @@ import ./wall { Wall }
 const at_rest = Point { x: 0.0, y: 0.0 }
 
 pub view Cloakroom() {
+  var grabbed: Peg = 0
   var grabbed_at = at_rest
 
   live drag =
@@ -28,12 +29,13 @@ pub view Cloakroom() {
 
   fn grab(peg: Peg, event: PointerEvent) {
     if session.can_move and @drag.begin(peg, event.handle) {
+      @grabbed = peg
       @grabbed_at = Point { x: event.client_x, y: event.client_y }
     }
   }
 
   // A drop on the coat's own peg is followed by a click, so an unsteady click still picks it out.
-  fn drop() { session.drop_on(peg_under(@drag.pointer)) }
+  fn drop() { session.drop_on(@grabbed, peg_under(@drag.pointer)) }
 
   rack = session.shown.rack
   summit = session.sitting.summit()
