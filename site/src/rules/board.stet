@@ -94,7 +94,8 @@ pub fn Board.tap(edit self, peg: Peg) -> Bool {
   false
 }
 
-// A drag can only swap. Dropped anywhere but on a neighbor, the coat goes back to its peg.
+// A drag can only swap. The coat goes back to its peg if it's dropped anywhere but on a neighbor,
+// or if it was let go of on the way.
 pub fn Board.drop_on(edit self, dragged: Peg, target: Peg?) -> Bool {
   spec before = old self
   claim if before.held == dragged
@@ -107,7 +108,7 @@ pub fn Board.drop_on(edit self, dragged: Peg, target: Peg?) -> Bool {
 
   claim if result { is_persons_turn(before.sitting, before.game) }
 
-  if target is some(peg) and @move_to(peg) is some(:swap(from, to)) {
+  if @held == dragged and target is some(peg) and @move_to(peg) is some(:swap(from, to)) {
     return @attempt(:swap(from, to))
   }
 
