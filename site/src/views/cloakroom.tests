@@ -84,3 +84,13 @@ test "a drag never swaps a coat that wasn't dragged" {
   expect on_peg(tab, 11) == "Drevia, 13 votes, undecided"
   expect prompt(tab) == nothing_has_happened
 }
+
+test "a second tap pins, though the finger lingers" {
+  set_time_limit(120s)
+  tab = open_hall()
+  tab.tap(coat("Lirrin"))
+  tab.finger_down(coat("Lirrin"), 40.0, 40.0)
+  wait(350ms)
+  tab.finger_up()
+  expect on_peg(tab, 5) == "Lirrin, 1 vote, gold"
+}
