@@ -1,4 +1,4 @@
-import test_tabs { css, open_tab, wait }
+import test_tabs { BrowserTab, css, open_tab, wait }
 import ../rules/delegation { Delegation }
 import ../playing { coat, on_peg, open_hall, prompt }
 
@@ -93,4 +93,51 @@ test "a second tap pins, though the finger lingers" {
   wait(350ms)
   tab.finger_up()
   expect on_peg(tab, 5) == "Lirrin, 1 vote, gold"
+}
+
+type Press = brisk | lingering | unsteady
+
+fn press(tab: BrowserTab, manner: Press, name: Str) {
+  match manner {
+    :brisk => tab.click(coat(name))
+    :lingering => {
+      tab.finger_down(coat(name), 40.0, 40.0)
+      wait(350ms)
+      tab.finger_up()
+    }
+    :unsteady => {
+      tab.point_at(coat(name), 40.0, 40.0)
+      tab.pointer_down()
+      tab.point_at(coat(name), 50.0, 45.0)
+      tab.pointer_up()
+    }
+  }
+}
+
+test "a press that stays on its peg is a tap, however slow or unsteady it is" {
+  set_time_limit(120s)
+  manner = each(Press.brisk, :lingering, :unsteady)
+  tab = open_hall()
+
+  // These pin, swap, change their mind, let go, and try to swap straight back.
+  for name in "Lirrin Lirrin Galdor Arvenia Drevia Lirrin Lirrin Galdor Arvenia".split(' ') {
+    press(tab, manner, name)
+  }
+
+  expect prompt(tab) == "Gold to move. Those two were just swapped, and can't go straight back."
+  tab.click("Minutes")
+  expect tab.texts(css(".minutes li"))
+    == ["Gold pinned Lirrin.", "Rose swapped Galdor and Arvenia."]
+}
+
+test "a held coat that's dragged off its peg and back isn't pinned" {
+  set_time_limit(120s)
+  tab = open_hall()
+  tab.click(coat("Lirrin"))
+  tab.point_at(coat("Lirrin"), 40.0, 40.0)
+  tab.pointer_down()
+  tab.point_at(coat("Hesper"), 40.0, 40.0)
+  tab.point_at(coat("Lirrin"), 40.0, 40.0)
+  tab.pointer_up()
+  expect prompt(tab) == "Gold to move. Tap Lirrin again to pin it, or a neighbor to swap."
 }
