@@ -31,7 +31,8 @@
 .dragged { z-index: 1; transition: none }
 .swing { position: relative; width: 100%; transform-origin: 50% 3%; transition: scale 0.15s }
 .just-moved .swing { animation: settle 1.6s ease-in-out }
-.held .swing { scale: 1.07; animation: sway 1.1s ease-in-out infinite alternate }
+.held .swing, .dragged .swing { scale: 1.07 }
+.held .swing { animation: sway 1.1s ease-in-out infinite alternate }
 
 @keyframes settle {
   20% { rotate: 6deg }

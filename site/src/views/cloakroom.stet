@@ -18,9 +18,14 @@ const at_rest = Point { x: 0.0, y: 0.0 }
 pub view Cloakroom() {
   var grabbed: Peg = 0
   var grabbed_at = at_rest
+  var has_left_peg = false
 
-  live drag =
-    dragging.drag<Peg>(on.lift: session.hold(value), on.drop: drop(), on.cancel: session.let_go())
+  live drag = dragging.drag<Peg>(
+    on.lift: follow(),
+    on.follow: follow(),
+    on.drop: drop(),
+    on.cancel: session.let_go(),
+  )
   live pull: Point? = if @drag.is_lifted {
     Point { x: @drag.pointer.x - @grabbed_at.x, y: @drag.pointer.y - @grabbed_at.y }
   } else {
@@ -31,11 +36,21 @@ pub view Cloakroom() {
     if session.can_move and @drag.begin(peg, event.handle) {
       @grabbed = peg
       @grabbed_at = Point { x: event.client_x, y: event.client_y }
+      @has_left_peg = false
     }
   }
 
-  // A drop on the coat's own peg is followed by a click, so an unsteady click still picks it out.
-  fn drop() { session.drop_on(@grabbed, peg_under(@drag.pointer)) }
+  // A slow or unsteady tap lifts a coat too, and ends in a click. So the board hears of a drag only
+  // once it has left its peg.
+  fn follow() {
+    if @has_left_peg or peg_under(@drag.pointer) == @grabbed { return }
+    @has_left_peg = true
+    session.hold(@grabbed)
+  }
+
+  fn drop() {
+    if @has_left_peg { session.drop_on(@grabbed, peg_under(@drag.pointer)) }
+  }
 
   rack = session.shown.rack
   summit = session.sitting.summit()
@@ -52,7 +67,7 @@ pub view Cloakroom() {
     // The standings are in the order of the votes, which no move changes, so a slide is never cut
     // short.
     for entry in session.standings key entry.coat.delegation {
-      <HangingCoat entry={entry} pull={if session.held == entry.peg { @pull } else { none }}/>
+      <HangingCoat entry={entry} pull={if @grabbed == entry.peg { @pull } else { none }}/>
     }
     if rack.winner() is some(side) { <Confetti side={side}/> }
     for peg in all_pegs {
