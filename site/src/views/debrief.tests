@@ -1,5 +1,5 @@
 // The shares here were worked out by a separate program, from the hall's plan and its votes.
-import test_tabs { BrowserTab, css }
+import test_tabs { BrowserTab, css, role, wait }
 import ../playing { coat, on_peg, open_hall, pin, prompt, swap }
 
 with test_tabs
@@ -58,4 +58,11 @@ test "the replay takes the board and the chart back, but no move can be made the
 test "the chart shows whose ribbon each delegation wore" {
   tab = finished_game()
   expect tab.texts(css(".entry:has(.side-rose) .name")) == ["Arvenia", "Fenwald", "Ixmoor"]
+}
+
+test "the keyboard can bring up a row's count of coalitions" {
+  tab = finished_game()
+  tab.press_in("Replay", "shift+tab")
+  wait(1s)
+  expect tab.texts(role(:tooltip)) == [tab.name_of(css(".entry[aria-label^=Lirrin]"))]
 }
