@@ -155,3 +155,20 @@ test "exactly half the votes is enough to shut the other side out" {
   expect prompt(tab)
     == "Rose to move. You can't reach 51 now. Keep their coats apart until the bell."
 }
+
+test "Tab reaches every tooltip, during a game and after it" {
+  set_time_limit(120s)
+  tab = open_hall()
+  pin(tab, [
+    "Arvenia", "Fenwald", "Elsmark", "Ixmoor", "Borduk", "Jorvia", each("Galdor", "Lirrin"),
+  ])
+  var reached = Set<Text?>()
+  tab.focus("How to play")
+  for _ in 0..tab.count(css("button, input, [tabindex]")) {
+    focused = css("[data-tip]:focus")
+    if tab.count(focused) == 1 { reached.add(tab.attribute(focused, "data-tip")) }
+    tab.press("tab")
+  }
+
+  expect reached.size == tab.count(css("[data-tip], [title]"))
+}
