@@ -10,7 +10,8 @@ svg { display: block; width: 100%; max-width: 30rem; font-size: 13px }
 .axis line { stroke: var(--border) }
 .axis text { fill: var(--faded-ink); font-size: 11px; text-anchor: middle }
 .band { fill: transparent }
-.entry:hover .band { fill: #0000000c }
+.entry:hover .band, .entry:focus-visible .band { fill: #0000000c }
+.entry:focus:not(:focus-visible) { outline: none }
 .loyalty { fill: var(--ribbon, none); stroke: var(--ribbon-shade, var(--votes)); stroke-width: 1.5 }
 .name { fill: var(--ink) }
 .leverage { fill: var(--leverage) }

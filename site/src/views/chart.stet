@@ -47,6 +47,7 @@ view Row(entry: Standing, scale: F64, top: F64) {
     class="entry"
     transform="translate(0 {top})"
     role="img"
+    tabindex="0"
     aria-label={summary}
     data-tip={markup.attribute_text(summary)}
   >

@@ -14,6 +14,7 @@ pub view Tally() {
     <div class="terms">
       <p
         class="bell"
+        tabindex="0"
         data-tip="When the moves run out, the bell rings and the summit ends in deadlock."
       >
         <Icon name={icons.bell}/>
