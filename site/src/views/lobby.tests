@@ -86,3 +86,12 @@ test "beating a friend earns nothing" {
   tab.click("New summit")
   expect tab.count(css(".honor")) == 0
 }
+
+test "a rematch between friends doesn't give the first move to the next rival" {
+  tab = open_game(Sitting { ..first_visit, rival: none }, moves: nearly_won + [Move.pin(1)])
+  tab.click("Play again")
+  tab.click("New summit")
+  choose(tab, "The Baroness")
+  tab.click("Hang up the coats")
+  expect prompt(tab) == "Your move. Pick a coat, to pin it or swap it."
+}
