@@ -1,7 +1,7 @@
 import test_tabs { BrowserTab, css, open_tab, wait }
 import ../playing { on_peg, open_game, open_hall, pin, prompt }
 import ../rules/position { Move }
-import ../rules/sitting { Sitting, first_visit }
+import ../rules/sitting { Sitting, first_visit, for_puzzle }
 
 with test_tabs
 
@@ -94,4 +94,18 @@ test "a rematch between friends doesn't give the first move to the next rival" {
   choose(tab, "The Baroness")
   tab.click("Hang up the coats")
   expect prompt(tab) == "Your move. Pick a coat, to pin it or swap it."
+}
+
+test "whatever was played last, the lobby gives away the first move only if you did so before" {
+  set_time_limit(120s)
+  (sitting, was_given) = each(
+    (first_visit, false),
+    (Sitting { ..first_visit, opener: :rose }, true),
+    (Sitting { ..first_visit, rival: none }, false),
+    (Sitting { ..first_visit, rival: none, opener: :rose }, false),
+    (for_puzzle(:two_doors), false),
+  )
+  tab = open_game(sitting)
+  tab.click("New summit")
+  expect tab.is_checked("Let them move first, which is a big head start") == was_given
 }
