@@ -13,7 +13,9 @@ import ./portrait { Portrait }
 pub view Lobby(on.close) {
   var summit = session.sitting.summit()
   var rival = session.sitting.rival
-  var rose_opens = session.sitting.opener == :rose
+
+  // Between friends the opener alternates by itself, so that's no choice to remember.
+  var rose_opens = session.sitting.rival is not none and session.sitting.opener == :rose
 
   fn convene() {
     session.convene(@summit, @rival, if @rose_opens { Side.rose } else { Side.gold })
