@@ -215,3 +215,13 @@ test "whatever two tabs do, a reload changes neither, and a new tab resumes the 
 
   expect pegs(open_tab("/")) == pegs(second)
 }
+
+test "a saved game can't have the rival pass up a majority" {
+  // Rose's last move pins Kestany, where Galdor would have won.
+  tab = open_game(first_visit, moves: [
+    :pin(8), :pin(0), :pin(9), :pin(2), :pin(10), :pin(3), :pin(11), :pin(4),
+  ])
+  wait(1s)
+  expect on_peg(tab, 1) == "Galdor, 6 votes, rose"
+  expect on_peg(tab, 4) == "Kestany, 2 votes, undecided"
+}
