@@ -17,6 +17,7 @@ pub type Board {
 }
   // This is all that `a_saved_game_comes_back` asks of a game.
   claim @game.positions[0] == @sitting.start()
+  claim @sitting.rival_missed_no_win(@game)
   claim if @held is not none or @hint is not none { is_persons_turn(@sitting, @game) }
   claim if @hint is some(move) { @game.now().allows(move) }
   claim if @reviewed_step is some(step) {

@@ -50,6 +50,15 @@ pub fn Sitting.rival_to_move(self, position: Position) -> Rival? {
   if position.outcome == :open and position.turn == :rose { @rival } else { none }
 }
 
+// Each time that the rival moved with a majority to be had, it won.
+pub spec fn Sitting.rival_missed_no_win(self, game: Game) -> Bool {
+  every step in 0..game.moves_made() {
+    if @is_rivals_turn(game.positions[step]) and game.positions[step].winning_move() is not none {
+      game.positions[step + 1].outcome == :won(:rose)
+    }
+  }
+}
+
 // Saved moves may have been tampered with, so the game stops short at one that breaks a rule.
 pub fn Sitting.replay(self, moves: [Move]) -> Game {
   claim result.positions[0] == @start() and result.moves_made() <= moves.size
