@@ -36,6 +36,7 @@ These are proved, for any votes and any plan of a room that has two pairs of nei
 | Leverage is the exact number of coalitions that a delegation tips, by either measure. | leverage |
 | The list behind the table and the chart has every coat once, with its own leverage, in order of votes. The kingmaker is the smallest member that the bloc needed. | standing |
 | Whenever a move would complete a rival's majority, the rival chooses such a move. It never chooses one that's against the rules. The same goes for a hint. | rival |
+| No game on the board has a move in which the rival passed up a majority, even if it was loaded from an edited save. | sitting, board |
 | Until the game is over, a rival or a hint always finds a move. A rival's search ends, and doesn't panic unless it runs out of memory or stack. | position, search, rival |
 | When the Intern can't win at once, they pin an undecided coat with the most leverage, if one is left. | rival |
 | Whatever the reply to a swap is, neither coat is back where it was. | position |
@@ -54,7 +55,7 @@ The proofs stop short of these, which are only tested:
 - **The wiring:** that each control calls the right rule with the right peg, that a rival's pause begins on its turn and lasts under a second, that each change is written to storage and read back, and that wins are recorded.
 - **All that the page draws and says:** where the pegs, lines and colors are, the tally, the warnings, the table, and the chart with its percents and its Banzhaf marks. Page tests compare the figures with ones that were worked out separately.
 
-A saved game is checked as it's loaded, and stops short at a move that breaks a rule. Nothing checks that a rival's saved moves are the ones that it would have chosen. The proofs also trust Stet's own libraries, and its model of how a page runs.
+A saved game is checked as it's loaded, and stops short at a move that breaks a rule. That includes a rival's passing up a majority, but nothing checks that its other saved moves are the ones that it would have chosen. The proofs also trust Stet's own libraries, and its model of how a page runs.
 
 ## The code
 

@@ -15,7 +15,7 @@ pub type Board {
   pub readonly hint: Move? = none,
   reviewed_step: Size? = none,
 }
-  // This is all that `a_saved_game_comes_back` asks of a game.
+  // These two are all that `a_saved_game_comes_back` asks of a game.
   claim @game.positions[0] == @sitting.start()
   claim @sitting.rival_missed_no_win(@game)
   claim if @held is not none or @hint is not none { is_persons_turn(@sitting, @game) }

@@ -53,23 +53,38 @@ pub fn Sitting.rival_to_move(self, position: Position) -> Rival? {
 // Each time that the rival moved with a majority to be had, it won.
 pub spec fn Sitting.rival_missed_no_win(self, game: Game) -> Bool {
   every step in 0..game.moves_made() {
-    if @is_rivals_turn(game.positions[step]) and game.positions[step].winning_move() is not none {
+    if @is_rivals_turn(game.positions[step])
+        and (any move: Move { game.positions[step].wins_by(move) }) {
       game.positions[step + 1].outcome == :won(:rose)
     }
   }
+}
+
+fn Sitting.keeps_the_rules(self, position: Position, move: Move) -> Bool {
+  claim terminates
+  claim never panics
+
+  must_win = @rival_to_move(position) is not none and position.winning_move() is not none
+  if must_win { position.wins_by(move) } else { position.allows(move) }
 }
 
 // Saved moves may have been tampered with, so the game stops short at one that breaks a rule.
 pub fn Sitting.replay(self, moves: [Move]) -> Game {
   claim result.positions[0] == @start() and result.moves_made() <= moves.size
   claim every step in 0..result.moves_made() { result.positions[step + 1].last_move == moves[step] }
-  claim if result.moves_made() < moves.size { not result.now().allows(moves[result.moves_made()]) }
+  claim if result.moves_made() < moves.size {
+    not @keeps_the_rules(result.now(), moves[result.moves_made()])
+  }
+
+  claim @rival_missed_no_win(result)
 
   var game = Game(@start())
   for made, move in moves {
     invariant game.positions[0] == @start() and game.moves_made() == made
+    invariant @rival_missed_no_win(game)
 
-    if game.play(move) is not none { break }
+    if not @keeps_the_rules(game.now(), move) { break }
+    _ = game.play(move)
   }
 
   game
@@ -77,7 +92,7 @@ pub fn Sitting.replay(self, moves: [Move]) -> Game {
 
 // A game's sitting and its moves give back the whole game.
 pub proof fn a_saved_game_comes_back(sitting: Sitting, game: Game) {
-  require game.positions[0] == sitting.start()
+  require game.positions[0] == sitting.start() and sitting.rival_missed_no_win(game)
   claim sitting.replay(game.moves()) == game
 
   spec loaded = sitting.replay(game.moves())
