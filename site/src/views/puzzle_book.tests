@@ -1,5 +1,5 @@
 import test_tabs { css, open_tab, wait }
-import ../playing { open_game, pin, prompt, swap }
+import ../playing { open_game, open_hall, pin, prompt, swap }
 import ../rules/sitting
 
 with test_tabs
@@ -30,4 +30,13 @@ test "the baroness defends a puzzle, whose challenge counts down" {
   wait(1s)
   tab.reload()
   expect prompt(tab) == "Your move. Win in 2 moves of your own."
+}
+
+test "a click on a puzzle doesn't throw away a summit that's under way" {
+  tab = open_hall()
+  pin(tab, ["Lirrin", "Drevia", "Hesper"])
+  tab.click("Puzzles")
+  tab.click(css("strong", text: "Two Doors"))
+  tab.reload()
+  expect tab.texts(css(".bell")) == ["27 moves left"]
 }
