@@ -1,3 +1,4 @@
+import widgets/dialog
 import widgets/tooltips
 import ./rules/board { Board }
 import ./session
@@ -12,6 +13,13 @@ import ./views/tally { Tally }
 
 // No tap, drag or button makes a rival move. That only comes after the rival's pause for thought.
 claim before Board.reply() { session.let_rival_think returned _ }
+
+// A summit that's under way is replaced only if its player agrees.
+claim before session.begin(_) {
+  Board.is_summit_under_way returned false or dialog.confirm returned true
+}
+
+claim never uses Board.new except [session.begin, session.resume]
 
 type Overlay = briefing | lobby | puzzles
 

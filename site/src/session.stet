@@ -13,7 +13,7 @@ import ./saving { SavedGame }
 // A rival waits this long, so that a person can see their own move land before the reply.
 const thinking_time = 900ms
 
-var board = Board(saving.last_game().sitting, moves: saving.last_game().moves)
+var board = resume()
 
 pub live sitting = @board.sitting
 pub live game = @board.game
@@ -37,6 +37,10 @@ task reply {
 }
 
 pub fn let_rival_think() { await sleep(thinking_time) }
+
+fn resume() -> Board {
+  Board(saving.last_game().sitting, moves: saving.last_game().moves)
+}
 
 pub fn convene(summit: Summit, rival: Rival?, opener: Side) {
   begin(Sitting { scene: :summit(summit, u32(Random.below(u32.max_value()))), rival, opener })

@@ -44,6 +44,18 @@ pub fn Board.new(sitting: Sitting, moves: [Move] = []) -> Board {
 
 pub fn Board.is_over(self) -> Bool { @game.now().outcome != :open }
 
+// Whether someone would lose their work if another game began. A puzzle can always be set up again.
+pub fn Board.is_summit_under_way(self) -> Bool {
+  spec has_person_moved = any step in 0..@game.moves_made() {
+    not @sitting.is_rivals_turn(@game.positions[step])
+  }
+
+  claim result
+    == (@sitting.scene is :summit(_, _) and @game.now().outcome == :open and has_person_moved)
+
+  @sitting.scene is :summit(_, _) and not @is_over() and @sitting.undo_point(@game) is not none
+}
+
 pub fn Board.is_rival_thinking(self) -> Bool {
   // An open game always waits for someone who can move.
   claim result == (@game.now().outcome == :open and not is_persons_turn(@sitting, @game))
