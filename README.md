@@ -45,6 +45,7 @@ These are proved, for any votes and any plan of a room that has two pairs of nei
 | Each position in a game follows from the one before by such a move, even in a game that's loaded from storage. A game's setup and its list of moves give back the same game. | game, sitting |
 | A tap or a drag makes just the move that it points at, and only on a person's turn. A hint or the replay never changes the game. | board |
 | Undo goes back to just before a person's latest move, and makes no move of its own. | sitting, board |
+| Once a person has moved in a summit, no other game replaces it in that tab until it's over or they've said yes. | board, app |
 | A rival's reply is one move, which is the one that it chose. It comes only after the rival's pause, so no control makes it. | board, app |
 
 The proofs stop short of these, which are only tested:

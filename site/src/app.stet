@@ -57,6 +57,7 @@ view Page() {
       some(:puzzles) => <PuzzleBook on.close={@overlay = none}/>
       none => {}
     }
+    <dialog.ConfirmDialog/>
     <tooltips.Tooltips/>
   </div>
 }

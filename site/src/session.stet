@@ -1,4 +1,5 @@
 // The page's one board. Its rules are in rules/board.stet, and this adds the clock and the saving.
+import widgets/dialog
 import ./rules/board { Board }
 import ./rules/group { Peg }
 import ./rules/position { Move, Position }
@@ -43,15 +44,36 @@ fn resume() -> Board {
 }
 
 pub fn convene(summit: Summit, rival: Rival?, opener: Side) {
-  begin(Sitting { scene: :summit(summit, u32(Random.below(u32.max_value()))), rival, opener })
+  ask_to_begin(Sitting {
+    scene: :summit(summit, u32(Random.below(u32.max_value()))),
+    rival,
+    opener,
+  })
 }
 
-pub fn pose(puzzle: Puzzle) { begin(for_puzzle(puzzle)) }
+pub fn pose(puzzle: Puzzle) { ask_to_begin(for_puzzle(puzzle)) }
 
 // Opening is an advantage, so two people take turns at it.
 pub fn play_again() {
   opener = if @sitting.rival is none { @sitting.opener.other() } else { @sitting.opener }
   convene(@sitting.summit(), @sitting.rival, opener)
+}
+
+action ask_to_begin(next: Sitting) {
+  skip if running
+
+  if @board.is_summit_under_way() {
+    is_agreed = await dialog.confirm(
+      "Walk out of this summit?",
+      detail: "It isn't over, and you won't be able to come back to it.",
+      accept: "Walk out",
+      decline: "Keep playing",
+      is_destructive: true,
+    )
+    if not is_agreed { return }
+  }
+
+  begin(next)
 }
 
 fn begin(next: Sitting) {

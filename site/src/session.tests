@@ -195,6 +195,7 @@ fn run(tab: BrowserTab, errand: Errand, target: Text) {
     :puzzle => {
       tab.click("Puzzles")
       tab.click(css("strong", text: "Two Doors"))
+      tab.click("Walk out")
     }
   }
 }

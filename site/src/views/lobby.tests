@@ -18,6 +18,7 @@ test "the lobby starts the summit that was chosen, and the rival can open it" {
   choose(tab, "The Baroness")
   tab.click("Let them move first, which is a big head start")
   tab.click("Hang up the coats")
+  tab.click("Walk out")
   expect prompt(tab) == "The Baroness is counting heads… The delegates hung up their coats."
   expect tab.texts(css(".ticket")).join(" ") == "35 35 9 6 5 3 2 1 1 1 1 1"
   wait(5s)
@@ -38,6 +39,7 @@ test "a rival who was thinking doesn't move in the next summit" {
   pin(tab, ["Lirrin"])
   tab.click("New summit")
   tab.click("Hang up the coats")
+  tab.click("Walk out")
   wait(5s)
   expect tab.texts(css(".bell")) == ["30 moves left"]
 }
@@ -108,4 +110,17 @@ test "whatever was played last, the lobby gives away the first move only if you 
   tab = open_game(sitting)
   tab.click("New summit")
   expect tab.is_checked("Let them move first, which is a big head start") == was_given
+}
+
+test "someone who won't walk out keeps their summit, with the reply that came meanwhile" {
+  set_time_limit(120s)
+  tab = open_tab("/")
+  pin(tab, ["Lirrin"])
+  tab.press_in("New summit", "enter")
+  tab.press_in("Hang up the coats", "enter")
+  wait(1s)
+  if each(true, false) { tab.click("Keep playing") } else { tab.press("escape") }
+  expect tab.is_focused("New summit")
+  tab.reload()
+  expect tab.texts(css(".bell")) == ["28 moves left"]
 }

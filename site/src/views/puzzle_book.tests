@@ -40,3 +40,16 @@ test "a click on a puzzle doesn't throw away a summit that's under way" {
   tab.reload()
   expect tab.texts(css(".bell")) == ["27 moves left"]
 }
+
+test "someone who walks out of a summit gets their puzzle, and can leave that unasked" {
+  tab = open_hall()
+  pin(tab, ["Lirrin"])
+  tab.click("Puzzles")
+  tab.click(css("strong", text: "Two Doors"))
+  tab.click("Walk out")
+  expect tab.texts(css("h2")) == ["Two Doors"]
+  pin(tab, ["Calmora"])
+  tab.click("Puzzles")
+  tab.click(css("strong", text: "Gangway!"))
+  expect tab.texts(css("h2")) == ["Gangway!"]
+}
