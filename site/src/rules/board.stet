@@ -96,7 +96,12 @@ pub fn Board.tap(edit self, peg: Peg) -> Bool {
     == (before.held is not none and before.game.now().allows(meant) and not is_following_hint)
   claim if result { @has_played(before, meant) } else { @has_same_game(before) }
   claim if result { is_persons_turn(before.sitting, before.game) }
-  claim if before.held is none and is_persons_turn(before.sitting, before.game) { @held == peg }
+
+  // What's held decides what the next tap does, and that may be the other player's.
+  spec is_new_choice = before.held is none
+    or (from != peg and not before.game.now().rack.room.are_neighbors(from, peg))
+  claim if is_new_choice and is_persons_turn(before.sitting, before.game) { @held == peg }
+  claim if @held is not none { not result and (@held == peg or @held == before.held) }
 
   match @move_to(peg) {
     none => @hold(peg)
@@ -120,6 +125,7 @@ pub fn Board.drop_on(edit self, dragged: Peg, target: Peg?) -> Bool {
   }
 
   claim if result { is_persons_turn(before.sitting, before.game) }
+  claim if @held is not none { not result and @held == dragged }
 
   if @held == dragged and target is some(peg) and @move_to(peg) is some(:swap(from, to)) {
     return @attempt(:swap(from, to))
@@ -202,7 +208,7 @@ pub fn Board.reply(edit self) -> Bool {
 }
 
 fn Board.attempt(edit self, move: Move) -> Bool {
-  // A person's moves all come through here, so this binds a control that's added later too.
+  // A control that's added later has to come through here to be bound by this.
   proved require is_persons_turn(@sitting, @game)
   claim result == (old self).game.now().allows(move)
   claim if result { @has_played(old self, move) } else { @has_same_game(old self) }
