@@ -17,6 +17,12 @@ The page is written in Stet, whose pages are experimental. It has been tried onl
     stet prove          # proves the claims
     stet release        # writes the site to site/dist
 
+## Questions for the owner
+
+- **Should more than one game be kept?** Closing a tab loses its game if another tab has saved since, and a puzzle replaces a summit, after asking. A list of unfinished games would keep them all.
+- **Should saves outlast a crash?** A browser that's killed can lose its last minute of moves and wins. And if its storage is full, the page says so, but doesn't save that win again once there's room. Stet's `:unsent` storage outlasts a crash, but old saves would have to be moved there.
+- **Should an edited save be able to choose a rival's moves?** It can, short of passing up a majority. Checking each move would mean searching again on every load, and would cut honest saves short whenever a rival is retuned.
+
 ## Where the brief was silent
 
 - **Leverage takes the cloakroom into account.** A delegation tips a coalition of the other eleven if that has a connected majority with it and none without it. Ribbons play no part, so only a swap changes the count. The chart also marks the usual measure, Banzhaf's, in which everyone can talk to everyone.
@@ -26,7 +32,7 @@ The page is written in Stet, whose pages are experimental. It has been tried onl
 
 ## The rules that it keeps
 
-These are proved, for any votes and any plan of a room that has two pairs of neighbors. The build refuses a plan with fewer. The claims are in site/src/rules, apart from one in app.stet.
+These are proved, for any votes and any plan of a room that has two pairs of neighbors. The build refuses a plan with fewer. The claims are in site/src/rules, apart from three in app.stet.
 
 | Rule | Where |
 |-|-|
@@ -43,17 +49,17 @@ These are proved, for any votes and any plan of a room that has two pairs of nei
 | A pin marks one undecided coat, a swap exchanges two neighbors, no other coat changes, and the turn passes. While the game is open, no such move is refused but the reverse of the last swap. | position |
 | A summit starts with 30 moves, each move uses one, and it's a deadlock if nobody has won when they run out. | sitting, position |
 | Each position in a game follows from the one before by such a move, even in a game that's loaded from storage. A game's setup and its list of moves give back the same game. | game, sitting |
-| A tap or a drag makes just the move that it points at, and only on a person's turn. A hint or the replay never changes the game. | board |
+| A tap or a drag makes just the move that it points at, only on a person's turn, and that move leaves no coat held. A hint or the replay never changes the game. | board |
 | Undo goes back to just before a person's latest move, and makes no move of its own. | sitting, board |
-| Once a person has moved in a summit, no other game replaces it in that tab until it's over or they've said yes. | board, app |
-| A rival's reply is one move, which is the one that it chose. It comes only after the rival's pause, so no control makes it. | board, app |
+| A new game begins only after a yes, or after a check has found no unfinished summit in which a person has moved. | board, app |
+| A rival's reply is one move, which is the one that it chose. It comes only after the rival's pause. | board, app |
 
 The proofs stop short of these, which are only tested:
 
 - **Which pegs count as neighbors,** which all of the proofs take as given. All four rooms are compared with lists made by hand.
 - **How well the Attaché and the Baroness play,** beyond taking a win, and that they weigh leverage. Each is compared with a search of every line of play, in 400 positions.
 - **The puzzles:** that each has just one solution, and that the Baroness refutes every other first move. The tests try every line of play.
-- **The wiring:** that each control calls the right rule with the right peg, that a rival's pause begins on its turn and lasts under a second, that each change is written to storage and read back, and that wins are recorded.
+- **The wiring:** that each control calls the right rule with the right peg, which presses count as drags, that a rival's pause begins on its turn and lasts under a second, that each change is written to storage and read back, and that wins are recorded.
 - **All that the page draws and says:** where the pegs, lines and colors are, the tally, the warnings, the table, and the chart with its percents and its Banzhaf marks. Page tests compare the figures with ones that were worked out separately.
 
 A saved game is checked as it's loaded, and stops short at a move that breaks a rule. That includes a rival's passing up a majority, but nothing checks that its other saved moves are the ones that it would have chosen. The proofs also trust Stet's own libraries, and its model of how a page runs.
