@@ -5,6 +5,7 @@ A connection game for two fixers at an imaginary summit. A dozen delegations hol
 There are four cloakrooms, three rivals and eight puzzles, and two people can share a screen.
 
 - **To pin,** tap an undecided coat twice.
+- **To poach,** tap a coat of the other ribbon twice, while you hold the favor.
 - **To swap,** tap any coat and then a neighbor, or drag it there. Tab and Enter work too, and Escape lets go.
 - **Afterward,** slide Replay to see how each swap moved the leverage.
 
@@ -17,18 +18,28 @@ The page is written in Stet, whose pages are experimental. It has been tried onl
     stet prove          # proves the claims
     stet release        # writes the site to site/dist
 
-## Questions for the owner
+## The favor
 
-- **Should more than one game be kept?** Closing a tab loses its game if another tab has saved since, and a puzzle replaces a summit, after asking. A list of unfinished games would keep them all.
-- **Should saves outlast a crash?** A browser that's killed can lose its last minute of moves and wins. And if its storage is full, the page says so, but doesn't save that win again once there's room. Stet's `:unsent` storage outlasts a crash, but old saves would have to be moved there.
-- **Should an edited save be able to choose a rival's moves?** It can, short of passing up a majority. Checking each move would mean searching again on every load, and would cut honest saves short whenever a rival is retuned.
+There is one favor, and whoever moves second starts with it. On their turn, its holder may poach a coat that wears the other ribbon. The coat takes the holder's ribbon, and the favor passes to the other player. That uses one move, and can win, even as the last before the bell.
+
+- **The pressure on the coat must be strictly greater than its own leverage.** Pressure is the summed leverage of the poacher's coats on neighboring pegs, by the table's exact counts, as the coats hang now.
+- **A poached coat can never be poached again,** wherever it's swapped to.
+- **A refused poach says why,** and costs no move.
+- **The lobby has a switch for the favor,** which is on until you turn it off. A game without it is *classic*. Playing again keeps the choice, and quickest wins are kept separately for each way of playing.
+- **Games and wins that were saved before there was a favor are classic,** and so are the first eight puzzles.
+
+## Limits
+
+- **There's no list of games.** Closing a tab loses its game if another tab has saved since, and a puzzle replaces a summit, after asking.
+- **Saves don't outlast a crash.** A browser that's killed can lose its last minute of moves and wins. And if its storage is full, the page says so, but doesn't save that win again once there's room.
+- **A rival's other saved moves aren't checked.** An edited save can choose them, short of breaking a rule or passing up a majority.
 
 ## Where the brief was silent
 
 - **Leverage takes the cloakroom into account.** A delegation tips a coalition of the other eleven if that has a connected majority with it and none without it. Ribbons play no part, so only a swap changes the count. The chart also marks the usual measure, Banzhaf's, in which everyone can talk to everyone.
 - **A game is a deadlock after 30 moves,** since swapping could go on for ever. A puzzle has fewer.
 - **Either player may swap any two neighbors.** A swap that joins up the other side's majority wins the game for them.
-- **Moving first is a big advantage.** You have it unless you give it away, and friends who play again take turns.
+- **You move first** unless you give that away, and friends who play again take turns. In a classic game, it's a big head start.
 
 ## The rules that it keeps
 
