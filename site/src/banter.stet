@@ -39,6 +39,7 @@ pub fn remark(rival: Rival, so_far: [Position]) -> Text {
     }
     some(:swap(a, b)) =>
       "Oh dear. {name_at(rack, a)} and {name_at(rack, b)} seem to have changed places."
+    some(:poach(peg)) => "{name_at(rack, peg)} has seen reason. I suppose that I owe you a favor."
     none => set_speech(rival, :open)
   }
 }

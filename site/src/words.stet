@@ -1,6 +1,7 @@
 // What the page says about a game in progress.
 import ./rules/group { Peg, everyone }
 import ./rules/position { Move, Position, Refusal }
+import ./rules/pressure { Contest }
 import ./rules/rack { Coat, Rack, Side }
 import ./rules/rival { Rival }
 import ./rules/sitting { Sitting }
@@ -68,14 +69,25 @@ pub fn advice(rack: Rack, move: Move) -> Text {
   match move {
     :pin(peg) => "The attendant whispers: pin {name_at(rack, peg)}."
     :swap(a, b) => "The attendant whispers: swap {name_at(rack, a)} with {name_at(rack, b)}."
+    :poach(peg) => "The attendant whispers: poach {name_at(rack, peg)}."
   }
 }
 
-pub table excuse(refusal: Refusal) -> Str {
-  :game_over      => "The vote has been taken."
-  :already_pinned => "That coat already wears a ribbon."
-  :not_neighbors  => "Only coats that hang side by side can be swapped."
-  :reverses_swap  => "Those two were just swapped, and can't go straight back."
+pub fn excuse(refusal: Refusal) -> Text {
+  match refusal {
+    :game_over => "The vote has been taken."
+    :already_pinned => "That coat already wears a ribbon."
+    :not_neighbors => "Only coats that hang side by side can be swapped."
+    :reverses_swap => "Those two were just swapped, and can't go straight back."
+    :no_favor => "You can't poach while the other side holds the favor."
+    :not_theirs => "Only a coat that wears the other ribbon can be poached."
+    :already_poached => "That coat has been poached, and can never be poached again."
+    :too_little_pressure(contest) => "{figures(contest)} A poach needs more pressure than leverage."
+  }
+}
+
+fn figures(contest: Contest) -> Text {
+  "Pressure {contest.pressure.with_commas()} against leverage {contest.leverage.with_commas()}."
 }
 
 // The line in the minutes for the move that led to this position.
@@ -85,6 +97,7 @@ pub fn minute(sitting: Sitting, position: Position) -> Text {
     some(:pin(peg)) => "{who} pinned {name_at(position.rack, peg)}."
     some(:swap(a, b)) =>
       "{who} swapped {name_at(position.rack, b)} and {name_at(position.rack, a)}."
+    some(:poach(peg)) => "{who} poached {name_at(position.rack, peg)}, and handed over the favor."
     none => "The delegates hung up their coats."
   }
 }

@@ -166,7 +166,7 @@ pub fn Board.ask_for_hint(edit self) {
   if not @can_move() { return }
   move = advise(@game.now()) else return
   match move {
-    :pin(peg) | :swap(peg, _) => @hold(peg)
+    :pin(peg) | :swap(peg, _) | :poach(peg) => @hold(peg)
   }
 
   @hint = move

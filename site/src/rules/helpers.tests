@@ -47,9 +47,9 @@ pub fn play(position: Position, move: Move) -> Position {
 }
 
 // An open position after some random moves, with the bell anywhere from near to far.
-pub fn midgame(summit: Summit, seed: u32) -> Position {
+pub fn midgame(summit: Summit, seed: u32, favor: Side? = none) -> Position {
   var dice = random.new(seed)
-  var position = Position(summit.deal(seed), :gold, 30)
+  var position = Position(summit.deal(seed), :gold, 30, favor: favor)
   for _ in 0..6 + dice.below(24) {
     pins = position.moves().filter(move => move is :pin(_))
     moves = if dice.below(3) == 0 and not pins.is_empty() { pins } else { position.moves() }
@@ -60,7 +60,7 @@ pub fn midgame(summit: Summit, seed: u32) -> Position {
   position
 }
 
-const hall_neighbors: List<List<Int>> = [
+pub const hall_neighbors: List<List<Int>> = [
   [1, 4], [0, 2, 4, 5], [1, 3, 5, 6], [2, 6, 7],
   [0, 1, 5, 8, 9], [1, 2, 4, 6, 9, 10], [2, 3, 5, 7, 10, 11], [3, 6, 11],
   [4, 9], [4, 5, 8, 10], [5, 6, 9, 11], [6, 7, 10],

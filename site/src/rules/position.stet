@@ -1,23 +1,36 @@
 // One moment of a game, and the moves that lead on from it.
-import ./group { Peg, peg_count }
+import ./group { Group, Peg, all_pegs, has, peg_count }
+import ./leverage
+import ./pressure { Contest, weigh }
 import ./rack { Coat, Rack, Side, delegations_differ }
 
-pub type Move = pin(Peg) | swap(Peg, Peg)
+pub type Move = pin(Peg) | swap(Peg, Peg) | poach(Peg)
 pub type Outcome = open | won(Side) | deadlock
-pub type Refusal = game_over | already_pinned | not_neighbors | reverses_swap
+
+pub type Refusal =
+  | game_over
+  | already_pinned
+  | not_neighbors
+  | reverses_swap
+  | no_favor
+  | not_theirs
+  | already_poached
+  | too_little_pressure(Contest)
 
 pub fn Move.touches(self, peg: Peg) -> Bool {
   match self {
-    :pin(pinned) => peg == pinned
+    :pin(target) | :poach(target) => peg == target
     :swap(a, b) => peg == a or peg == b
   }
 }
 
 // The bell rings when there are no moves left. Without it, two fixers could swap coats for ever.
+// `favor` is the side that may poach, and is none in a classic game.
 pub type Position {
   pub readonly rack: Rack,
   pub readonly turn: Side,
   pub readonly moves_left: Size,
+  pub readonly favor: Side?,
   pub readonly last_move: Move?,
   pub readonly outcome: Outcome,
 }
@@ -30,6 +43,7 @@ pub fn Position.new(
   take rack: Rack,
   turn: Side,
   moves_left: Size,
+  favor: Side? = none,
   last_move: Move? = none,
 ) -> Position {
   proved require delegations_differ(rack.coats)
@@ -40,7 +54,7 @@ pub fn Position.new(
     none => :open
   }
 
-  Position { rack, turn, moves_left, last_move, outcome }
+  Position { rack, turn, moves_left, favor, last_move, outcome }
 }
 
 // Why this move can't be made, or none if it can.
@@ -50,8 +64,61 @@ pub fn Position.refusal(self, move: Move) -> Refusal? {
     :pin(peg) if @rack.coats[peg].ribbon is not none => :already_pinned
     :swap(a, b) if not @rack.room.are_neighbors(a, b) => :not_neighbors
     :swap(a, b) if @last_move == Move.swap(a, b) or @last_move == Move.swap(b, a) => :reverses_swap
+    :poach(_) if @favor != @turn => :no_favor
+    :poach(peg) if @rack.coats[peg].ribbon != @turn.other() => :not_theirs
+    :poach(peg) if @rack.coats[peg].is_poached => :already_poached
+    :poach(peg) => {
+      contest = @contest(peg)
+      if contest.gives_way() { none } else { :too_little_pressure(contest) }
+    }
     else => none
   }
+}
+
+// How this coat stands up to the side whose turn it is.
+pub fn Position.contest(self, peg: Peg) -> Contest {
+  claim result.pressure == @pressure_on(peg, @turn) and result.leverage == @leverage_of(peg)
+
+  weigh(@rack, leverage.in_cloakroom(@rack), @turn, peg)
+}
+
+pub spec fn Position.leverage_of(self, peg: Peg) -> Int { leverage.in_cloakroom(@rack)[peg] }
+
+// The summed leverage of the poacher's coats on neighboring pegs.
+spec fn Position.pressure_on(self, target: Peg, poacher: Side) -> Int {
+  all_pegs.sum(
+    peg => if @rack.room.are_neighbors(target, peg) and @rack.coats[peg].ribbon == poacher {
+      @leverage_of(peg)
+    } else {
+      0
+    }
+  )
+}
+
+// All that a poach needs, apart from its being the poacher's turn.
+spec fn Position.could_poach(self, poacher: Side, peg: Peg) -> Bool {
+  @outcome == :open
+    and @favor == poacher
+    and @rack.coats[peg].ribbon == poacher.other()
+    and not @rack.coats[peg].is_poached
+    and @pressure_on(peg, poacher) > @leverage_of(peg)
+}
+
+// The coats that the favor's holder could poach as they hang now, whoever's turn it is.
+pub fn Position.open_to_poach(self) -> Group {
+  claim every peg: Peg {
+    has(result, peg) == (@favor is some(holder) and @could_poach(holder, peg))
+  }
+
+  holder = @favor else return 0
+  if @outcome != :open { return 0 }
+  tips = leverage.in_cloakroom(@rack)
+  group.matching(peg => {
+    coat = @rack.coats[peg]
+    coat.ribbon == holder.other()
+      and not coat.is_poached
+      and weigh(@rack, tips, holder, peg).gives_way()
+  })
 }
 
 spec fn Position.has_just_swapped(self, a: Peg, b: Peg) -> Bool {
@@ -67,6 +134,8 @@ pub fn Position.allows(self, move: Move) -> Bool {
   claim if move is :swap(a, b) {
     result == (@outcome == :open and @rack.room.are_neighbors(a, b) and not @has_just_swapped(a, b))
   }
+
+  claim if move is :poach(peg) { result == @could_poach(@turn, peg) }
 
   @refusal(move) is none
 }
@@ -93,13 +162,31 @@ pub fn Position.after(self, move: Move) -> Position {
       }
   }
 
-  var rack = @rack
+  claim if move is :poach(peg) {
+    result.rack.coats[peg] == Coat { ..@rack.coats[peg], ribbon: @turn, is_poached: true }
+      and every other: Peg {
+        other == peg or result.rack.coats[other] == @rack.coats[other]
+      }
+  }
+
+  claim if move is :poach(_) {
+    @favor == @turn and result.favor == result.turn
+  } else {
+    result.favor == @favor
+  }
+
+  var rack = @rack, favor = @favor
   match move {
     :pin(peg) => rack.coats[peg].ribbon = @turn
     :swap(a, b) => rack.coats.swap(min(a, b), max(a, b))
+    :poach(peg) => {
+      rack.coats[peg].ribbon = @turn
+      rack.coats[peg].is_poached = true
+      favor = @turn.other()
+    }
   }
 
-  Position(rack, @turn.other(), @moves_left - 1, last_move: move)
+  Position(rack, @turn.other(), @moves_left - 1, favor: favor, last_move: move)
 }
 
 // Nobody may immediately reverse a swap. Whatever the reply is, neither coat is back where it was.
@@ -111,11 +198,16 @@ pub proof fn no_reply_undoes_a_swap(start: Position, a: Peg, b: Peg, reply: Move
   claim now[a].delegation != before[a].delegation and now[b].delegation != before[b].delegation
 }
 
-// Lists the pins and then the swaps. Each swap is listed once, with its lower peg first.
+// Lists the poaches, the pins and then the swaps. Each swap is listed once, with its lower peg
+// first.
 pub fn Position.moves(self) -> List<Move> {
   claim every move in result { @allows(move) }
   claim every peg: Peg {
     if @allows(:pin(peg)) { result.has(:pin(peg)) }
+  }
+
+  claim every peg: Peg {
+    if @allows(:poach(peg)) { result.has(:poach(peg)) }
   }
 
   claim every a: Peg {
@@ -124,7 +216,7 @@ pub fn Position.moves(self) -> List<Move> {
     }
   }
 
-  var found = List<Move>()
+  var found = @poaches()
   for peg in 0..peg_count {
     if @allows(:pin(peg)) { found.push(:pin(peg)) }
   }
@@ -134,6 +226,17 @@ pub fn Position.moves(self) -> List<Move> {
   }
 
   found
+}
+
+fn Position.poaches(self) -> List<Move> {
+  claim every move in result { @allows(move) }
+  claim every peg: Peg {
+    if @allows(:poach(peg)) { result.has(:poach(peg)) }
+  }
+
+  if @favor != @turn { return [] }
+  targets = @open_to_poach()
+  all_pegs.filter(peg => has(targets, peg)).map(peg => Move.poach(peg))
 }
 
 // Until the game is over there's always a move, since the bar can't cover two different pairs.
@@ -180,5 +283,6 @@ pub fn Position.wins_by(self, move: Move) -> Bool {
 
 // Whether the other side could complete a majority at once, if it were their turn.
 pub fn Position.is_under_threat(self) -> Bool {
-  @outcome == :open and Position(@rack, @turn.other(), @moves_left - 1).winning_move() is not none
+  @outcome == :open
+    and Position(@rack, @turn.other(), @moves_left - 1, favor: @favor).winning_move() is not none
 }

@@ -1,4 +1,5 @@
-import ./helpers { play, rack_of }
+import ./helpers { hall_neighbors, midgame, play, rack_of }
+import ./summit { Summit }
 
 const votes: List<u8> = [30, 20, 1, 9, 5, 5, 5, 5, 5, 5, 5, 5]
 
@@ -43,4 +44,112 @@ test "a threat is a majority that the other side has time to complete" {
   expect start("RR.. .... ....").is_under_threat()
   expect not start("RR.. .... ....", moves_left: 1).is_under_threat()
   expect not start("GG.. .... ....").is_under_threat()
+}
+
+// These are the pegs in the first visit's deal.
+const arvenia = 0
+const galdor = 1
+const elsmark = 2
+const borduk = 3
+const kestany = 4
+const hesper = 6
+const calmora = 7
+const fenwald = 8
+const ixmoor = 9
+const drevia = 11
+
+fn after_pins(pegs: [Peg], moves_left: Size = 30, favor: Side? = :rose) -> Position {
+  var position = Position(Summit.hotel.deal(288), :gold, moves_left, favor: favor)
+  for peg in pegs { position = play(position, :pin(peg)) }
+  position
+}
+
+test "a poach turns a ribbon, passes the favor and uses a move" {
+  before = after_pins([calmora, borduk, arvenia])
+  expect before.contest(calmora) == Contest { pressure: 609, leverage: 421 }
+  now = play(before, :poach(calmora))
+  expect now.rack.wearing(:rose) == group.of([borduk, calmora])
+  expect now.favor == :gold and now.turn == :gold and now.moves_left == 26
+}
+
+test "a poach needs the favor, and a coat of the other ribbon" {
+  expect after_pins([borduk, calmora]).refusal(:poach(calmora)) == :no_favor
+  expect after_pins([calmora, borduk, arvenia], favor: none).refusal(:poach(calmora)) == :no_favor
+  position = after_pins([arvenia, borduk, fenwald, calmora, ixmoor])
+  expect position.refusal(:poach(each(calmora, hesper))) == :not_theirs
+}
+
+test "a far-off swap changes the pressure, which has to be strictly greater" {
+  tied = play(after_pins([calmora, drevia]), :swap(kestany, fenwald))
+  expect tied.refusal(:poach(calmora))
+    == Refusal.too_little_pressure(Contest { pressure: 414, leverage: 414 })
+  tipped = play(after_pins([calmora, drevia]), :swap(arvenia, kestany))
+  expect tipped.contest(calmora) == Contest { pressure: 426, leverage: 412 }
+  expect tipped.allows(:poach(calmora))
+}
+
+test "neighbors add up their pressure, and a coat's friends are no defense" {
+  before = after_pins([borduk, elsmark, arvenia, hesper, calmora])
+  expect before.open_to_poach() == group.of([borduk])
+  expect before.contest(borduk) == Contest { pressure: 922, leverage: 609 }
+  now = play(before, :poach(borduk))
+  expect now.contest(hesper) == Contest { pressure: 421, leverage: 399 }
+  expect now.allows(:poach(hesper))
+}
+
+test "a poached coat can't be poached again, wherever it's swapped to" {
+  var position = after_pins([calmora, borduk, arvenia])
+  for move in [
+    Move.poach(calmora),
+    :pin(drevia),
+    :pin(fenwald),
+    :pin(hesper),
+    :swap(calmora, drevia),
+  ] {
+    position = play(position, move)
+  }
+
+  // Calmora now hangs on Drevia's peg.
+  expect position.contest(drevia) == Contest { pressure: 798, leverage: 432 }
+  expect position.refusal(:poach(drevia)) == :already_poached
+  expect position.contest(borduk) == Contest { pressure: 798, leverage: 606 }
+  expect position.open_to_poach() == group.of([borduk])
+}
+
+test "a poach that joins exactly half the votes doesn't win" {
+  now = play(
+    after_pins([borduk, calmora, arvenia, drevia, galdor, hesper, fenwald]),
+    :poach(borduk),
+  )
+  expect now.rack.votes(now.rack.bloc(:rose)) == 50 and now.outcome == :open
+}
+
+test "a poach can threaten a majority and complete it, even as the last move" {
+  warned = after_pins(
+    [borduk, calmora, arvenia, drevia, galdor, hesper, fenwald, elsmark],
+    moves_left: each(10, 30),
+  )
+  expect warned.is_under_threat()
+  before = play(warned, :pin(ixmoor))
+  expect before.moves().filter(move => before.wins_by(move)) == [Move.poach(borduk)]
+}
+
+test "the poaches that are allowed, listed and shown agree with a plain reading of the rule" (
+  seed: u32,
+  favor: Side,
+) {
+  position = midgame(:hotel, seed, favor: favor)
+  coats = position.rack.coats
+  holder = if coats.count(coat => coat.is_poached) % 2 == 0 { favor } else { favor.other() }
+  expect position.favor == holder
+  tips = leverage.in_cloakroom(position.rack)
+  (shown, listed) = (position.open_to_poach(), position.moves())
+  for peg in all_pegs {
+    pressure = hall_neighbors[peg].filter(it => coats[it].ribbon == holder).sum(it => tips[it])
+    is_open =
+      coats[peg].ribbon == holder.other() and not coats[peg].is_poached and pressure > tips[peg]
+    expect has(shown, peg) == is_open
+    expect position.allows(:poach(peg)) == (is_open and position.turn == holder)
+    expect listed.has(:poach(peg)) == (is_open and position.turn == holder)
+  }
 }

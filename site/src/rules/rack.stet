@@ -12,7 +12,7 @@ pub fn Side.other(self) -> Side {
   if self == :gold { :rose } else { :gold }
 }
 
-pub data Coat { delegation: Delegation, votes: u8, ribbon: Side? = none }
+pub data Coat { delegation: Delegation, votes: u8, ribbon: Side? = none, is_poached: Bool = false }
 
 pub fn Coat.loyalty(self) -> Text { @ribbon?.name else "undecided" }
 

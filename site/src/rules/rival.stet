@@ -27,7 +27,7 @@ pub fn Rival.choose(self, position: Position) -> Move? {
   claim if self == :intern and position.winning_move() is none {
     every peg: Peg {
       if position.allows(:pin(peg)) {
-        result is some(:pin(target)) and leverage_of(position, target) >= leverage_of(position, peg)
+        result is some(:pin(target)) and position.leverage_of(target) >= position.leverage_of(peg)
       }
     }
   }
@@ -35,10 +35,6 @@ pub fn Rival.choose(self, position: Position) -> Move? {
   if position.winning_move() is some(move) { return move }
   if self == :intern and top_target(position) is some(peg) { return :pin(peg) }
   search.best_move(position, @foresight)
-}
-
-spec fn leverage_of(position: Position, peg: Peg) -> Int {
-  leverage.in_cloakroom(position.rack)[peg]
 }
 
 // The undecided coat that tips the most coalitions.

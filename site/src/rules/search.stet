@@ -60,6 +60,7 @@ fn promising_first(position: Position, prices: Prices) -> List<Move> {
   proof nobody_is_stuck(position)
   position.moves().sorted_by(move => match move {
     :pin(peg) => -prices[Int(position.rack.coats[peg].delegation)]
+    :poach(peg) => -2 * prices[Int(position.rack.coats[peg].delegation)]
     :swap(_, _) => 0
   })
 }

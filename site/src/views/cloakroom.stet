@@ -143,6 +143,7 @@ view Offer(peg: Peg) {
     :pin(_) => if is_allowed {
       <span class="offer pin side-{session.shown.turn.name}"><Icon name={icons.award}/>"Pin"</span>
     }
+    :poach(_) => {}
     :swap(_, _) if is_allowed => <span class="offer" class.hinted={session.hint == move}>
       <Icon name={icons.arrow_left_right}/>"Swap"
     </span>
