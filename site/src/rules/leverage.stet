@@ -1,4 +1,5 @@
 // How often each delegation could tip a coalition. Nothing is sampled: every coalition is tried.
+import ./family { Family }
 import ./group { Group, Peg, everyone, group_count, is_within, only, peg_count, union }
 import ./rack { Rack }
 
@@ -29,7 +30,10 @@ pub fn in_cloakroom(rack: Rack) -> List<Int> {
     result[peg] == times_tipped(peg, coalition => carries(rack, coalition))
   }
 
-  count_tips(coalition => carries(rack, coalition))
+  var winners = majorities(rack)
+  winners.keep_common(rack.room.connected_groups)
+  winners.add_supersets()
+  count_tips(winners)
 }
 
 // The same count if everyone could talk to everyone, which is Banzhaf's measure of voting power.
@@ -39,33 +43,20 @@ pub fn on_paper(rack: Rack) -> List<Int> {
     result[peg] == times_tipped(peg, coalition => rack.is_majority(coalition))
   }
 
-  count_tips(coalition => rack.is_majority(coalition))
+  count_tips(majorities(rack))
 }
 
-fn count_tips(wins: fn(Group) -> Bool) -> List<Int> {
-  claim result.size == peg_count
-  claim every peg: Peg { result[peg] == times_tipped(peg, wins) }
+// The groups that hold a majority, whether or not they're connected.
+fn majorities(rack: Rack) -> Family {
+  claim every pegs: Group { result.has(pegs) == rack.is_majority(pegs) }
 
-  // Each coalition is judged once, and looked up many times.
-  verdicts = List.filled_by(group_count, n => wins(group.numbered(n)))
-  var counts = List<Int>()
-  for peg in 0..peg_count {
-    invariant counts.size == peg
-    invariant every done: Peg {
-      if done < peg { counts[done] == times_tipped(done, wins) }
-    }
+  // A group's votes are those on its first six pegs and those on its last six.
+  low = List.filled_by(64, n => u16(rack.votes(u16(n))))
+  high = List.filled_by(64, n => u16(rack.votes(u16(n) << 6)))
+  quota = rack.quota()
+  family.matching(pegs => low[pegs & 63] + high[pegs >> 6] >= quota)
+}
 
-    var count = 0
-    for number in 0..group_count {
-      invariant count == range_list(0, number)
-        .count(n => not wins(group.numbered(n)) and wins(union(group.numbered(n), only(peg))))
-
-      coalition = group.numbered(number)
-      if not verdicts[coalition] and verdicts[union(coalition, only(peg))] { count += 1 }
-    }
-
-    counts.push(count)
-  }
-
-  counts
+fn count_tips(winners: Family) -> List<Int> {
+  List.filled_by(peg_count, peg => winners.count_tipped_by(peg))
 }

@@ -1,4 +1,5 @@
 import ./helpers { plainly_carries, rack_of, random_rack }
+import ./summit { Summit }
 
 test "a delegation with a majority of its own tips everything, and nobody else tips anything" {
   rack = rack_of([1, 1, 1, 12, 1, 1, 1, 1, 1, 1, 1, 1])
@@ -32,4 +33,21 @@ test "leverage agrees with a plain count of the coalitions" {
   expect in_cloakroom(rack)[peg] == coalitions.count(
     members => not plainly_carries(rack, members) and plainly_carries(rack, members + [peg])
   )
+}
+
+test "in every room, leverage agrees with judging the coalitions one at a time" (
+  summit: Summit,
+  seed: u32,
+) {
+  rack = summit.deal(seed)
+  verdicts = List.filled_by(4096, n => carries(rack, group.numbered(n)))
+  counts = in_cloakroom(rack)
+  for peg in 0..12 {
+    var tipped = 0
+    for coalition, wins in verdicts {
+      if not wins and verdicts[coalition | (1 << peg)] { tipped += 1 }
+    }
+
+    expect counts[peg] == tipped
+  }
 }

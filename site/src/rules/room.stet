@@ -1,4 +1,5 @@
 // Where a cloakroom's pegs are, and what it means for a group of them to be connected.
+import ./family { Family }
 import ./group { Group, Peg, common, has, is_within, only, overlaps, peg_count, union }
 
 // The rails are staggered like bricks, so a column is half as wide as a coat.
@@ -12,15 +13,23 @@ pub fn Spot.is_beside(self, other: Spot) -> Bool {
   (rails == 0 and columns == 2) or (rails == 1 and columns == 1)
 }
 
+// Each peg's neighbors.
+type Links { neighbors: List<Group> } where neighbors.size == peg_count
+  claim every a: Peg {
+    every b: Peg { has(@neighbors[a], b) == has(@neighbors[b], a) }
+  }
+
 pub type Room {
   pub readonly spots: List<Spot>,
   pub readonly pairs: List<(Peg, Peg)>,
-  neighbors: List<Group>,
+  pub readonly connected_groups: Family,
+  links: Links,
 }
-  claim @spots.size == peg_count and @neighbors.size == peg_count
+  claim @spots.size == peg_count
   claim every a: Peg {
-    every b: Peg { has(@neighbors[a], b) == @spots[a].is_beside(@spots[b]) }
+    every b: Peg { @links.are_neighbors(a, b) == @spots[a].is_beside(@spots[b]) }
   }
+  claim every pegs: Group { @connected_groups.has(pegs) == @links.is_connected(pegs) }
   // The board draws a line for each pair, so they're all the neighbors, once each, and no others.
   claim every a: Peg {
     every b: Peg {
@@ -43,7 +52,13 @@ pub fn Room.new(plan: [Text]) -> Room {
   if spots.size != peg_count { panic("a plan needs a dozen pegs") }
   pairs = neighboring_pairs(spots)
   if pairs.size < 2 { panic("a plan needs two pairs of neighbors") }
-  Room { spots, pairs, neighbors: spots.map(spot => pegs_beside(spot, spots)) }
+  links = Links { neighbors: spots.map(spot => pegs_beside(spot, spots)) }
+  Room {
+    spots,
+    pairs,
+    connected_groups: family.matching(pegs => links.is_in_one_piece(pegs)),
+    links,
+  }
 }
 
 fn neighboring_pairs(spots: [Spot]) -> List<(Peg, Peg)> {
@@ -82,11 +97,21 @@ pub fn Room.are_neighbors(self, a: Peg, b: Peg) -> Bool {
   claim result == @spots[a].is_beside(@spots[b])
   claim result == @spots[b].is_beside(@spots[a])
 
-  has(@neighbors[a], b)
+  @links.are_neighbors(a, b)
 }
 
+pub spec fn Room.is_connected(self, pegs: Group) -> Bool { @links.is_connected(pegs) }
+
+pub fn Room.reach(self, start: Peg, members: Group) -> Group {
+  require has(members, start)
+
+  @links.reach(start, members)
+}
+
+fn Links.are_neighbors(self, a: Peg, b: Peg) -> Bool { has(@neighbors[a], b) }
+
 // However a connected group is cut in two, a pair of neighbors lies across the cut.
-pub spec fn Room.is_connected(self, pegs: Group) -> Bool {
+spec fn Links.is_connected(self, pegs: Group) -> Bool {
   every part: Group {
     if cuts(part, pegs) { @is_bridged(part, pegs) }
   }
@@ -96,7 +121,7 @@ spec fn cuts(part: Group, pegs: Group) -> Bool {
   overlaps(pegs, part) and not is_within(pegs, part)
 }
 
-spec fn Room.is_bridged(self, part: Group, pegs: Group) -> Bool {
+spec fn Links.is_bridged(self, part: Group, pegs: Group) -> Bool {
   any a: Peg {
     any b: Peg {
       has(pegs, a) and has(pegs, b) and has(part, a) and not has(part, b) and @are_neighbors(a, b)
@@ -105,7 +130,7 @@ spec fn Room.is_bridged(self, part: Group, pegs: Group) -> Bool {
 }
 
 // These pegs and all their neighbors.
-fn Room.around(self, pegs: Group) -> Group {
+fn Links.around(self, pegs: Group) -> Group {
   claim every b: Peg {
     has(result, b) == (has(pegs, b) or any a: Peg { has(pegs, a) and @are_neighbors(a, b) })
   }
@@ -125,7 +150,7 @@ fn Room.around(self, pegs: Group) -> Group {
 
 // All the members that word can reach from `start`, passing only from neighbor to neighbor among
 // them.
-pub fn Room.reach(self, start: Peg, members: Group) -> Group {
+fn Links.reach(self, start: Peg, members: Group) -> Group {
   require has(members, start)
   claim terminates
   claim has(result, start) and is_within(result, members) and @is_connected(result)
@@ -144,4 +169,11 @@ pub fn Room.reach(self, start: Peg, members: Group) -> Group {
     if wider == reached { return reached }
     reached = wider
   }
+}
+
+fn Links.is_in_one_piece(self, pegs: Group) -> Bool {
+  claim result == @is_connected(pegs)
+
+  start = group.all_pegs.first_where(peg => has(pegs, peg)) else return true
+  @reach(start, pegs) == pegs
 }
