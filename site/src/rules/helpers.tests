@@ -1,6 +1,7 @@
 // Racks to test with, and slow, plain versions of the rules that share no code with the real ones.
 import random
 import ./delegation { Delegation }
+import ./group { Peg }
 import ./position { Move, Position }
 import ./rack { Coat, Rack, Side }
 import ./room { Room }
@@ -44,6 +45,13 @@ pub fn random_rack(seed: u32) -> Rack {
 pub fn play(position: Position, move: Move) -> Position {
   if not position.allows(move) { panic("the test made a move that isn't allowed") }
   position.after(move)
+}
+
+// The first visit's deal, once the sides have taken turns to pin these pegs.
+pub fn after_pins(pegs: [Peg], moves_left: Size = 30, favor: Side? = :rose) -> Position {
+  var position = Position(Summit.hotel.deal(288), :gold, moves_left, favor: favor)
+  for peg in pegs { position = play(position, :pin(peg)) }
+  position
 }
 
 // An open position after some random moves, with the bell anywhere from near to far.

@@ -1,4 +1,4 @@
-import ./helpers { hall_neighbors, midgame, play, rack_of }
+import ./helpers { after_pins, hall_neighbors, midgame, play, rack_of }
 import ./summit { Summit }
 
 const votes: List<u8> = [30, 20, 1, 9, 5, 5, 5, 5, 5, 5, 5, 5]
@@ -57,12 +57,6 @@ const calmora = 7
 const fenwald = 8
 const ixmoor = 9
 const drevia = 11
-
-fn after_pins(pegs: [Peg], moves_left: Size = 30, favor: Side? = :rose) -> Position {
-  var position = Position(Summit.hotel.deal(288), :gold, moves_left, favor: favor)
-  for peg in pegs { position = play(position, :pin(peg)) }
-  position
-}
 
 test "a poach turns a ribbon, passes the favor and uses a move" {
   before = after_pins([calmora, borduk, arvenia])

@@ -10,6 +10,7 @@ const points_per_joined_vote = 10
 const points_per_reachable_vote = 5
 const points_for_all_leverage = 800
 const points_for_having_the_votes = 400
+const points_for_the_favor = 1_000  // Without this, a rival would spend it on any small coat.
 const points_for_winning = 100_000
 const most_points_for_haste = 1_000
 const beyond_any_score = 2 * points_for_winning
@@ -24,9 +25,16 @@ pub fn best_move(position: Position, foresight: Size) -> Move? {
   claim if result is some(move) { position.allows(move) }
 
   prices = price_delegations(position.rack)
-  var best: Move? = none, best_score: Score = -beyond_any_score
+  var best: Move? = none, best_score: Score = -beyond_any_score, answer: Move? = none
   for move in promising_first(position, prices) {
-    score = -outlook(position.after(move), prices, foresight - 1, -beyond_any_score, -best_score)
+    score = -outlook(
+      position.after(move),
+      prices,
+      foresight - 1,
+      -beyond_any_score,
+      -best_score,
+      edit answer,
+    )
     if best is none or score > best_score { (best, best_score) = (move, score) }
   }
 
@@ -66,13 +74,15 @@ fn promising_first(position: Position, prices: Prices) -> List<Move> {
 }
 
 // How good a position is for the side whose turn it is. Only a score between `floor` and `ceiling`
-// could change the choice of move, so one outside them needn't be exact.
+// could change the choice of move, so one outside them needn't be exact. `retort` is the move that
+// last refuted one of the other side's tries. It usually refutes the next too, so it goes first.
 fn outlook(
   position: Position,
   prices: Prices,
   foresight: Int,
   floor: Score,
   ceiling: Score,
+  edit retort: Move?,
 ) -> Score {
   match position.outcome {
     :deadlock => return 0
@@ -85,9 +95,18 @@ fn outlook(
     :open => {}
   }
 
-  var best = floor
+  var best = floor, answer: Move? = none
+  first = retort
+  if first is some(move) and position.allows(move) {
+    best =
+      max(best, -outlook(position.after(move), prices, foresight - 1, -ceiling, -best, edit answer))
+    if best >= ceiling { return ceiling }
+  }
+
   for move in promising_first(position, prices) {
-    best = max(best, -outlook(position.after(move), prices, foresight - 1, -ceiling, -best))
+    if move == first { continue }
+    score = -outlook(position.after(move), prices, foresight - 1, -ceiling, -best, edit answer)
+    if score > best { (best, retort) = (score, move) }
     if best >= ceiling { return ceiling }
   }
 
@@ -97,7 +116,12 @@ fn outlook(
 fn estimate(position: Position, prices: Prices) -> Score {
   rack = position.rack
   side = position.turn
-  standing(rack, side, prices) - standing(rack, side.other(), prices) + forecast(rack, side)
+  favor = match position.favor {
+    some(holder) => if holder == side { points_for_the_favor } else { -points_for_the_favor }
+    none => 0
+  }
+
+  standing(rack, side, prices) - standing(rack, side.other(), prices) + forecast(rack, side) + favor
 }
 
 // Who would have the votes to win if the sides took turns to pin the biggest coat that's left.

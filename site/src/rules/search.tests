@@ -15,7 +15,11 @@ fn plain_outlook(position: Position, prices: Prices, foresight: Int) -> Int {
 
 test "pruning never costs the search its best move" {
   set_time_limit(120s)
-  position = midgame(Summit.all[each(0..Summit.all.size)], u32(each(0..5)))
+  position = midgame(
+    Summit.all[each(0..Summit.all.size)],
+    u32(each(0..5)),
+    favor: each(none, some(Side.rose)),
+  )
   foresight = each(1, 2, 3)
   prices = price_delegations(position.rack)
   chosen = best_move(position, foresight) else panic("an open game has a move")
