@@ -18,16 +18,27 @@ pub fn open_game(sitting: Sitting, moves: List<Move> = []) -> BrowserTab {
 //   Fenwald 8     Ixmoor 3    Jorvia 2     Drevia 13
 pub fn open_hall() -> BrowserTab { open_game(Sitting { ..first_visit, rival: none }) }
 
+// The same game with the favor, after these pins.
+pub fn open_with_favor(pins: [Text] = []) -> BrowserTab {
+  tab = open_game(Sitting { ..first_visit, rival: none, has_favor: true })
+  pin(tab, pins)
+  tab
+}
+
 pub fn coat(name: Str) -> Text { css(".peg[aria-label^={name}]") }
 
-// These two use the keyboard, since a click might begin a drag, which only a real browser can
+// These use the keyboard, since a click might begin a drag, which only a real browser can
 // follow.
+pub fn tap(tab: BrowserTab, name: Str) { tab.press_in(coat(name), "enter") }
+
 pub fn pin(tab: BrowserTab, names: [Text]) {
   for name in names {
     tab.press_in(coat(name), "enter")
     tab.press_in(coat(name), "enter")
   }
 }
+
+pub fn poach(tab: BrowserTab, name: Text) { pin(tab, [name]) }
 
 pub fn swap(tab: BrowserTab, first: Str, second: Str) {
   tab.press_in(coat(first), "enter")

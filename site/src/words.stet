@@ -35,7 +35,7 @@ pub fn headline(sitting: Sitting, position: Position) -> Text {
 // What the person whose move it is most needs to know.
 pub fn guidance(sitting: Sitting, position: Position, held: Peg?) -> Text {
   rack = position.rack
-  if held is some(peg) { return options_for(rack.coats[peg]) }
+  if held is some(peg) { return options_for(position, peg) }
   if sitting.scene is :puzzle(_) { return challenge(position.moves_left.ceil_div(2)) }
   if position.is_under_threat() {
     return "Careful: the other side is one move from a majority."
@@ -56,13 +56,21 @@ pub fn challenge(turns: Int) -> Text {
   if turns == 1 { "Win with a single move." } else { "Win in {turns} moves of your own." }
 }
 
-fn options_for(coat: Coat) -> Text {
+fn options_for(position: Position, peg: Peg) -> Text {
+  coat = position.rack.coats[peg]
   name = coat.delegation.title
-  if coat.ribbon is none {
-    "Tap {name} again to pin it, or a neighbor to swap."
+  if coat.ribbon is none { return "Tap {name} again to pin it, or a neighbor to swap." }
+  only_swap = "Tap a neighbor to swap it with {name}."
+  if position.favor != position.turn or coat.ribbon == position.turn { return only_swap }
+  options = if position.allows(:poach(peg)) {
+    "Tap {name} again to poach it, or a neighbor to swap."
+  } else if coat.is_poached {
+    "It can't be poached twice. {only_swap}"
   } else {
-    "Tap a neighbor to swap it with {name}."
+    "That's too little to poach. {only_swap}"
   }
+
+  "{figures(position.contest(peg))} {options}"
 }
 
 pub fn advice(rack: Rack, move: Move) -> Text {

@@ -5,7 +5,7 @@ import ./position { Move, Refusal }
 import ./rival { advise }
 import ./sitting { Sitting }
 
-// `held` is the coat that has been picked out, to be pinned or swapped. Once a game is over,
+// `held` is the coat that has been picked out, to be pinned, poached or swapped. Once a game is over,
 // `reviewed_step` can show how it stood after any number of moves.
 pub type Board {
   pub readonly sitting: Sitting,
@@ -82,7 +82,10 @@ pub fn Board.move_to(self, peg: Peg) -> Move? {
   from = try @held
 
   // Someone who's told to swap a coat may well tap it first, and doesn't mean to pin it.
-  if from == peg and @hint is not some(:swap(_, _)) { return :pin(peg) }
+  if from == peg and @hint is not some(:swap(_, _)) {
+    return if @game.now().is_contested(peg) { :poach(peg) } else { :pin(peg) }
+  }
+
   if @game.now().rack.room.are_neighbors(from, peg) { :swap(from, peg) } else { none }
 }
 
@@ -90,7 +93,10 @@ pub fn Board.move_to(self, peg: Peg) -> Move? {
 pub fn Board.tap(edit self, peg: Peg) -> Bool {
   spec before = old self
   spec from = before.held else peg
-  spec meant = if from == peg { Move.pin(peg) } else { Move.swap(from, peg) }
+  spec now = before.game.now()
+  spec means_poach = now.favor is not none and now.rack.coats[peg].ribbon == now.turn.other()
+  spec second_tap = if means_poach { Move.poach(peg) } else { Move.pin(peg) }
+  spec meant = if from == peg { second_tap } else { Move.swap(from, peg) }
   spec is_following_hint = from == peg and before.hint is some(:swap(_, _))
   claim result
     == (before.held is not none and before.game.now().allows(meant) and not is_following_hint)
@@ -106,6 +112,11 @@ pub fn Board.tap(edit self, peg: Peg) -> Bool {
   match @move_to(peg) {
     none => @hold(peg)
     some(:pin(_)) if @game.now().rack.coats[peg].ribbon is not none => @let_go()
+    some(:poach(_)) => {
+      // It lets go even if it's refused, or a tap on a neighbor would then swap by accident.
+      @let_go()
+      return @attempt(:poach(peg))
+    }
     some(move) => return @attempt(move)
   }
 

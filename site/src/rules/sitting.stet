@@ -8,8 +8,9 @@ import ./summit { Summit, moves_until_bell }
 
 pub type Scene = summit(summit: Summit, seed: u32) | puzzle(Puzzle)
 
-// A rival always plays rose. With no rival, two people share the page.
-pub data Sitting { scene: Scene, rival: Rival?, opener: Side = :gold }
+// A rival always plays rose. With no rival, two people share the page. A puzzle settles its own
+// opener and favor. Older saves have no `has_favor`, and its default keeps them classic.
+pub data Sitting { scene: Scene, rival: Rival?, opener: Side = :gold, has_favor: Bool = false }
 
 // In this deal, the smallest delegation hangs in the middle of the hall.
 pub const first_visit = Sitting { scene: :summit(:hotel, 288), rival: :attache }
@@ -31,10 +32,17 @@ pub fn Sitting.title(self) -> Text {
 
 pub fn Sitting.start(self) -> Position {
   claim if @scene is :summit(_, _) { result.moves_left == 30 and result.turn == @opener }
+  claim if @scene is :summit(_, _) {
+    if @has_favor { result.favor is some(holder) and holder != result.turn } else { result.favor is none }
+  }
+
   claim if @scene is :puzzle(_) { result.moves_left < 30 and result.turn == :gold }
 
   match @scene {
-    :summit(summit, seed) => Position(summit.deal(seed), @opener, moves_until_bell)
+    :summit(summit, seed) => {
+      favor: Side? = if @has_favor { @opener.other() } else { none }
+      Position(summit.deal(seed), @opener, moves_until_bell, favor: favor)
+    }
     :puzzle(puzzle) => puzzle.start()
   }
 }

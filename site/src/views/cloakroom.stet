@@ -143,7 +143,9 @@ view Offer(peg: Peg) {
     :pin(_) => if is_allowed {
       <span class="offer pin side-{session.shown.turn.name}"><Icon name={icons.award}/>"Pin"</span>
     }
-    :poach(_) => {}
+    :poach(_) => if is_allowed {
+      <span class="offer pin side-{session.shown.turn.name}"><Icon name={icons.handshake}/>"Poach"</span>
+    }
     :swap(_, _) if is_allowed => <span class="offer" class.hinted={session.hint == move}>
       <Icon name={icons.arrow_left_right}/>"Swap"
     </span>
