@@ -12,15 +12,17 @@ pub fn open_game(sitting: Sitting, moves: List<Move> = []) -> BrowserTab {
   tab
 }
 
-// Opens a game for two people, with the coats hanging like this:
+pub const classic = Sitting { ..first_visit, has_favor: false }
+
+// Opens a classic game for two people, with the coats hanging like this:
 //   Arvenia 19    Galdor 6    Elsmark 9    Borduk 18
 //         Kestany 2    Lirrin 1     Hesper 5    Calmora 14
 //   Fenwald 8     Ixmoor 3    Jorvia 2     Drevia 13
-pub fn open_hall() -> BrowserTab { open_game(Sitting { ..first_visit, rival: none }) }
+pub fn open_hall() -> BrowserTab { open_game(Sitting { ..classic, rival: none }) }
 
 // The same game with the favor, after these pins.
 pub fn open_with_favor(pins: [Text] = []) -> BrowserTab {
-  tab = open_game(Sitting { ..first_visit, rival: none, has_favor: true })
+  tab = open_game(Sitting { ..first_visit, rival: none })
   pin(tab, pins)
   tab
 }
@@ -48,3 +50,6 @@ pub fn swap(tab: BrowserTab, first: Str, second: Str) {
 pub fn on_peg(tab: BrowserTab, peg: Int) -> Text { tab.name_of(css("#peg-{peg}")) }
 
 pub fn prompt(tab: BrowserTab) -> Text { tab.texts(css(".prompt [role=status]")).join("") }
+
+// This is empty if the page shows no favor.
+pub fn favor_holder(tab: BrowserTab) -> Text { tab.texts(css(".score:has(.favor) strong")).join(" and ") }

@@ -14,6 +14,9 @@ import ./saving { SavedGame }
 // A rival waits this long, so that a person can see their own move land before the reply.
 const thinking_time = 900ms
 
+// Planning poaches takes longer, and the reply should still come within a second.
+const thinking_time_with_favor = 600ms
+
 var board = resume()
 
 pub live sitting = @board.sitting
@@ -37,17 +40,20 @@ task reply {
   if @board.reply() { record_move() }
 }
 
-pub fn let_rival_think() { await sleep(thinking_time) }
+pub fn let_rival_think() {
+  await sleep(if @game.now().favor is none { thinking_time } else { thinking_time_with_favor })
+}
 
 fn resume() -> Board {
   Board(saving.last_game().sitting, moves: saving.last_game().moves)
 }
 
-pub fn convene(summit: Summit, rival: Rival?, opener: Side) {
+pub fn convene(summit: Summit, rival: Rival?, opener: Side, has_favor: Bool) {
   ask_to_begin(Sitting {
     scene: :summit(summit, u32(Random.below(u32.max_value()))),
     rival,
     opener,
+    has_favor,
   })
 }
 
@@ -56,7 +62,8 @@ pub fn pose(puzzle: Puzzle) { ask_to_begin(for_puzzle(puzzle)) }
 // Opening is an advantage, so two people take turns at it.
 pub fn play_again() {
   opener = if @sitting.rival is none { @sitting.opener.other() } else { @sitting.opener }
-  convene(@sitting.summit(), @sitting.rival, opener)
+  has_favor = if @sitting.scene is :puzzle(_) { saving.wants_favor() } else { @sitting.has_favor }
+  convene(@sitting.summit(), @sitting.rival, opener, has_favor)
 }
 
 action ask_to_begin(next: Sitting) {
@@ -111,7 +118,7 @@ fn record_move() {
 fn record_win() {
   beaten = @sitting.rival else return
   match @sitting.scene {
-    :summit(summit, _) => saving.keep_win(summit, beaten, @game.moves_made())
+    :summit(summit, _) => saving.keep_win(summit, beaten, @sitting.has_favor, @game.moves_made())
     :puzzle(puzzle) => saving.keep_solved(puzzle)
   }
 }

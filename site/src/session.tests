@@ -1,5 +1,5 @@
 import test_tabs { BrowserTab, css, open_tab, wait }
-import ./playing { coat, on_peg, open_game, open_hall, pin, prompt, swap }
+import ./playing { classic, coat, on_peg, open_game, open_hall, pin, prompt, swap }
 import ./rules/sitting { first_visit }
 
 with test_tabs
@@ -128,7 +128,7 @@ test "following a hint to swap an undecided coat doesn't pin it by accident" {
 }
 
 test "taps and Escape neither move for a thinking rival nor hold them up" {
-  tab = open_game(Sitting { ..first_visit, rival: :intern })
+  tab = open_game(Sitting { ..classic, rival: :intern })
   pin(tab, ["Borduk"])
   wait(600ms)
   pin(tab, ["Hesper"])
@@ -148,7 +148,7 @@ test "every rival plays the last move before the bell" {
   }
 
   rival = each(Rival.intern, :attache, :baroness)
-  tab = open_game(Sitting { ..first_visit, rival }, moves: moves)
+  tab = open_game(Sitting { ..first_visit, rival, has_favor: each(true, false) }, moves: moves)
   wait(1s)
   expect prompt(tab) == "Deadlock. The bell rang before anyone joined up a majority."
 }

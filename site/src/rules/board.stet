@@ -5,8 +5,8 @@ import ./position { Move, Refusal }
 import ./rival { advise }
 import ./sitting { Sitting }
 
-// `held` is the coat that has been picked out, to be pinned, poached or swapped. Once a game is over,
-// `reviewed_step` can show how it stood after any number of moves.
+// `held` is the coat that has been picked out, to be pinned, poached or swapped. Once a game is
+// over, `reviewed_step` can show how it stood after any number of moves.
 pub type Board {
   pub readonly sitting: Sitting,
   pub readonly game: Game,

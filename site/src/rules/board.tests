@@ -7,10 +7,11 @@ type Gestures = List<Gesture> where it.size <= 24
 
 test "whatever a person does, each of the rival's moves is the one that it would choose" (
   opener: Side,
+  has_favor: Bool,
   gestures: Gestures,
 ) {
   set_time_limit(120s)
-  var board = Board(Sitting { ..first_visit, rival: :intern, opener })
+  var board = Board(Sitting { ..first_visit, rival: :intern, opener, has_favor })
   for gesture in gestures {
     match gesture {
       :tap(peg) => _ = board.tap(peg)

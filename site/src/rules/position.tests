@@ -1,5 +1,4 @@
 import ./helpers { after_pins, hall_neighbors, midgame, play, rack_of }
-import ./summit { Summit }
 
 const votes: List<u8> = [30, 20, 1, 9, 5, 5, 5, 5, 5, 5, 5, 5]
 

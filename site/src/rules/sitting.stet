@@ -13,7 +13,7 @@ pub type Scene = summit(summit: Summit, seed: u32) | puzzle(Puzzle)
 pub data Sitting { scene: Scene, rival: Rival?, opener: Side = :gold, has_favor: Bool = false }
 
 // In this deal, the smallest delegation hangs in the middle of the hall.
-pub const first_visit = Sitting { scene: :summit(:hotel, 288), rival: :attache }
+pub const first_visit = Sitting { scene: :summit(:hotel, 288), rival: :attache, has_favor: true }
 
 pub fn for_puzzle(puzzle: Puzzle) -> Sitting {
   Sitting { scene: :puzzle(puzzle), rival: :baroness }

@@ -13,12 +13,14 @@ import ./portrait { Portrait }
 pub view Lobby(on.close) {
   var summit = session.sitting.summit()
   var rival = session.sitting.rival
+  var has_favor = saving.wants_favor()
 
   // Between friends the opener alternates by itself, so that's no choice to remember.
   var rose_opens = session.sitting.rival is not none and session.sitting.opener == :rose
 
   fn convene() {
-    session.convene(@summit, @rival, if @rose_opens { Side.rose } else { Side.gold })
+    saving.keep_wants_favor(@has_favor)
+    session.convene(@summit, @rival, if @rose_opens { Side.rose } else { Side.gold }, @has_favor)
     on.close()
   }
 
@@ -43,7 +45,7 @@ pub view Lobby(on.close) {
         <Choice
           title={words.rival_name(choice)}
           detail={banter.reputation(choice)}
-          honor={record(@summit, choice)}
+          honor={record(@summit, choice, @has_favor)}
           aria-pressed={@rival == choice}
           on.click={@rival = choice}
         >
@@ -60,8 +62,16 @@ pub view Lobby(on.close) {
       </Choice>
     </div>
     <label>
+      <input type="checkbox" role="switch" checked={edit @has_favor}/>
+      "Play with the favor, which lets its holder poach a coat"
+    </label>
+    <label>
       <input type="checkbox" role="switch" checked={edit @rose_opens}/>
-      "Let them move first, which is a big head start"
+      if @has_favor {
+        "Let them move first, so that you start with the favor"
+      } else {
+        "Let them move first, which is a big head start"
+      }
     </label>
     <footer>
       <button on.click={on.close()}>"Cancel"</button>
@@ -70,6 +80,6 @@ pub view Lobby(on.close) {
   </dialog.Dialog>
 }
 
-fn record(summit: Summit, rival: Rival) -> Text? {
-  saving.quickest_win(summit, rival).map(moves => "Beaten here in {moves} moves")
+fn record(summit: Summit, rival: Rival, has_favor: Bool) -> Text? {
+  saving.quickest_win(summit, rival, has_favor).map(moves => "Beaten here in {moves} moves")
 }

@@ -1,5 +1,5 @@
-import test_tabs { BrowserTab, css, open_tab, wait }
-import ../playing { on_peg, open_game, open_hall, pin, prompt }
+import test_tabs { BrowserTab, css, open_blank_tab, open_tab, wait }
+import ../playing { classic, favor_holder, on_peg, open_game, open_hall, pin, poach, prompt }
 import ../rules/position { Move }
 import ../rules/sitting { Sitting, first_visit, for_puzzle }
 
@@ -7,6 +7,8 @@ with test_tabs
 
 // After these, Gold wins by pinning Galdor.
 const nearly_won: List<Move> = [:pin(0), :pin(8), :pin(2), :pin(9), :pin(3), :pin(10)]
+
+const favor_switch = "Play with the favor, which lets its holder poach a coat"
 
 fn choose(tab: BrowserTab, title: Str) { tab.click(css(".choice strong", text: title)) }
 
@@ -16,6 +18,7 @@ test "the lobby starts the summit that was chosen, and the rival can open it" {
   tab.click("New summit")
   choose(tab, "The Alpine Standoff")
   choose(tab, "The Baroness")
+  tab.click(favor_switch)
   tab.click("Let them move first, which is a big head start")
   tab.click("Hang up the coats")
   tab.click("Walk out")
@@ -109,7 +112,7 @@ test "whatever was played last, the lobby gives away the first move only if you 
   )
   tab = open_game(sitting)
   tab.click("New summit")
-  expect tab.is_checked("Let them move first, which is a big head start") == was_given
+  expect tab.is_checked("Let them move first, so that you start with the favor") == was_given
 }
 
 test "someone who won't walk out keeps their summit, with the reply that came meanwhile" {
@@ -123,4 +126,71 @@ test "someone who won't walk out keeps their summit, with the reply that came me
   expect tab.is_focused("New summit")
   tab.reload()
   expect tab.texts(css(".bell")) == ["28 moves left"]
+}
+
+test "a first visit has the favor, which starts with whoever moves second" {
+  tab = open_tab("/")
+  expect favor_holder(tab) == "The Attaché"
+  (opponent, second) = each(("The Intern", "You"), ("A friend", "Gold"))
+  tab.click("New summit")
+  expect tab.is_checked(favor_switch) and not tab.screen().contains("head start")
+  choose(tab, opponent)
+  tab.click("Let them move first, so that you start with the favor")
+  tab.click("Hang up the coats")
+  expect favor_holder(tab) == second
+}
+
+test "the favor stays on or off as it was chosen, through a puzzle and a reload" {
+  is_wanted = each(true, false)
+  tab = open_tab("/")
+  tab.click("New summit")
+  if not is_wanted { tab.click(favor_switch) }
+  tab.click("Hang up the coats")
+  expect favor_holder(tab) == if is_wanted { "The Attaché" } else { "" }
+  tab.click("Puzzles")
+  choose(tab, "Two Doors")
+  expect favor_holder(tab) == ""
+  tab.reload()
+  tab.click("New summit")
+  expect tab.is_checked(favor_switch) == is_wanted
+}
+
+test "playing again keeps the way of playing" {
+  (sitting, holder) = each((first_visit, "The Attaché"), (classic, ""))
+  tab = open_game(sitting, moves: nearly_won + [Move.pin(1)])
+  tab.click("Play again")
+  expect favor_holder(tab) == holder and tab.texts(css(".bell")) == ["30 moves left"]
+}
+
+test "each way of playing has its own quickest win" {
+  pin(open_game(classic, moves: nearly_won), ["Galdor"])
+  tab = open_game(first_visit, moves: nearly_won + [Move.pin(11), Move.pin(4)])
+  pin(tab, ["Galdor"])
+  tab.click("New summit")
+  expect tab.texts(css(".honor")) == ["Beaten here in 9 moves"]
+  tab.click(favor_switch)
+  expect tab.texts(css(".honor")) == ["Beaten here in 7 moves"]
+}
+
+// The page wrote these before there was a favor.
+const old_game = `{"sitting":{"scene":{"summit":["hotel",288]},"opener":"gold"},"moves":[{"pin":7},{"pin":3},{"pin":0}]}`
+
+const old_honors =
+  `{"wins":[{"summit":"hotel","rival":"attache","moves":7}],"solved":["handshake"]}`
+
+test "an old game and an old win come back as classic, and a solved puzzle as solved" {
+  tab = open_blank_tab()
+  tab.store(:local, "game", old_game)
+  tab.store(:local, "honors", old_honors)
+  tab.visit("/")
+  poach(tab, "Calmora")
+  expect favor_holder(tab) == "" and on_peg(tab, 7) == "Calmora, 14 votes, gold"
+  expect prompt(tab) == "Rose to move. Pick a coat, to pin it or swap it."
+  tab.click("New summit")
+  expect tab.is_checked(favor_switch) and tab.count(css(".honor")) == 0
+  tab.click(favor_switch)
+  expect tab.texts(css(".honor")) == ["Beaten here in 7 moves"]
+  tab.click("Cancel")
+  tab.click("Puzzles")
+  expect tab.texts(css(".choice:has(.honor) strong")) == ["The Missing Handshake"]
 }

@@ -9,6 +9,19 @@ p { margin: 0 }
 .bell { display: flex; gap: 0.3rem; align-items: center }
 .quota { color: var(--paper); font-weight: 700 }
 
+.favor {
+  display: flex;
+  gap: 0.25em;
+  align-items: center;
+  padding: 0.15em 0.5em;
+  border-radius: 1em;
+  background: var(--ribbon);
+  color: var(--ink);
+  font-size: 0.72rem;
+  font-weight: 700;
+  white-space: nowrap;
+}
+
 .bar { position: relative; grid-column: 1 / -1; height: 10px; border-radius: 5px; background: #ffffff17 }
 .bar span { position: absolute; height: 100%; border-radius: inherit; transition: width 0.5s }
 .bar .side-gold { left: 0 }

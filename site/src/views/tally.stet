@@ -44,5 +44,8 @@ view Score(rack: Rack, side: Side) {
       <strong>{words.fixer_name(session.sitting, side)}</strong>
       <small>"joined, of {rack.votes(rack.wearing(side))} pinned"</small>
     </span>
+    if session.shown.favor == side {
+      <span class="favor"><Icon name={icons.handshake}/>"Holds the favor"</span>
+    }
   </p>
 }
