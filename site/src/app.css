@@ -1,6 +1,6 @@
 .page {
   /* The board is as big as it can be while its tally and buttons still fit in the window. */
-  --board-width: clamp(34rem, (100dvh - 15.5rem) * 4 / 3, 60rem);
+  --board-width: clamp(34rem, (100dvh - 15.5rem - var(--key-height, 0rem)) * 4 / 3, 60rem);
   --dossier-width: 26rem;
   max-width: calc(var(--board-width) + var(--dossier-width) + 4rem);
   margin-inline: auto;
@@ -8,6 +8,8 @@
   background: none;
   color: var(--paper);
 }
+
+.with-favor { --key-height: 1.5rem }
 
 header { display: flex; flex-wrap: wrap; gap: 0.6rem 1rem; align-items: center; justify-content: space-between }
 h1 { font: 600 clamp(1.6rem, 4vw, 2.1rem) / 1.1 var(--font-heading); letter-spacing: 0 }

@@ -6,6 +6,7 @@ import ./views/briefing { Briefing }
 import ./views/cloakroom { Cloakroom }
 import ./views/dossier { Dossier }
 import ./views/lobby { Lobby }
+import ./views/mark { MarkKey }
 import ./views/portrait { RivalCard }
 import ./views/prompt { Prompt }
 import ./views/puzzle_book { PuzzleBook }
@@ -26,7 +27,7 @@ type Overlay = briefing | lobby | puzzles
 view Page() {
   var overlay: Overlay? = none
 
-  <div class="page dark" on.keydown.escape={session.let_go()}>
+  <div class="page dark" class.with-favor={session.shown.favor is not none} on.keydown.escape={session.let_go()}>
     <header>
       <hgroup>
         <h1>"Deals " <i>"in the"</i> " Cloakroom"</h1>
@@ -42,6 +43,7 @@ view Page() {
       <div class="table">
         <Tally/>
         <Cloakroom/>
+        if session.shown.favor is not none { <MarkKey/> }
         <Prompt/>
       </div>
       <aside>

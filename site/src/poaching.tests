@@ -1,8 +1,17 @@
 // The figures here are the owner's, from the ticket that asked for the favor.
-import test_tabs { css }
-import ./playing { coat, on_peg, open_with_favor, pin, poach, prompt, swap, tap }
+import test_tabs { BrowserTab, css, wait }
+import ./playing {
+  coat, favor_holder, on_peg, open_game, open_with_favor, pin, poach, prompt, swap, tap,
+}
+import ./rules/position { Move }
+import ./rules/rival { Rival }
+import ./rules/sitting { Sitting, first_visit }
 
 with test_tabs
+
+fn open_coats(tab: BrowserTab) -> List<Text> { tab.texts(css(".coat:has(.mark.open) .name")) }
+
+fn poached_coats(tab: BrowserTab) -> List<Text> { tab.texts(css(".coat:has(.mark.poached) .name")) }
 
 test "the holder's first tap shows the pressure, and a second poaches" {
   tab = open_with_favor(pins: ["Calmora", "Borduk", "Arvenia"])
@@ -24,7 +33,9 @@ test "a reload keeps a poach, and Undo lets it be made again" {
     tab.reload()
     expect tab.texts(css(".score b")) == ["19", "32"]
       and tab.texts(css(".bell")) == ["26 moves left"]
+    expect favor_holder(tab) == "Gold" and poached_coats(tab) == ["Calmora"]
     tab.click("Undo")
+    expect favor_holder(tab) == "Rose" and poached_coats(tab).is_empty()
     expect tab.texts(css(".coat:has(.ribbon.side-gold) .name")) == ["Arvenia", "Calmora"]
   }
 }
@@ -38,7 +49,7 @@ test "a poach without the favor is refused, costs no move and lets go of the coa
   expect prompt(tab) == "Gold to move. You can't poach while the other side holds the favor."
   expect tab.texts(css(".bell")) == ["28 moves left"]
   pin(tab, ["Hesper"])
-  expect on_peg(tab, 6) == "Hesper, 5 votes, gold"
+  expect on_peg(tab, 6) == "Hesper, 5 votes, gold, open to a poach"
 }
 
 test "equal pressure is refused, and a little more is enough" {
@@ -64,6 +75,7 @@ test "a poached coat is refused on its new peg, and another can still be poached
   poach(tab, "Calmora")
   pin(tab, ["Drevia", "Fenwald", "Hesper"])
   swap(tab, "Calmora", "Drevia")
+  expect on_peg(tab, 11) == "Calmora, 14 votes, rose, poached" and open_coats(tab) == ["Borduk"]
   tap(tab, "Calmora")
   expect prompt(tab).contains("Pressure 798 against leverage 432. It can't be poached twice.")
   tap(tab, "Calmora")
@@ -72,4 +84,68 @@ test "a poached coat is refused on its new peg, and another can still be poached
   expect prompt(tab).contains("Pressure 798 against leverage 606.")
   tap(tab, "Borduk")
   expect tab.texts(css(".score b")) == ["36", "14"]
+}
+
+test "the coats that the holder could poach are marked, on either side's turn" {
+  tab = open_with_favor(pins: ["Borduk", "Elsmark", "Arvenia"])
+  expect open_coats(tab).is_empty()
+  for name in ["Hesper", "Calmora"] {
+    pin(tab, [name])
+    expect open_coats(tab) == ["Borduk"]
+      and on_peg(tab, 3) == "Borduk, 18 votes, gold, open to a poach"
+  }
+
+  tap(tab, "Borduk")
+  expect prompt(tab).contains("Pressure 922 against leverage 609.")
+  tap(tab, "Borduk")
+  expect open_coats(tab) == ["Hesper"] and poached_coats(tab) == ["Borduk"]
+  tap(tab, "Hesper")
+  expect prompt(tab).contains("Pressure 421 against leverage 399.")
+  tap(tab, "Hesper")
+  expect poached_coats(tab) == ["Borduk", "Hesper"] and favor_holder(tab) == "Rose"
+}
+
+test "the game goes on after a poach that joins exactly 50" {
+  tab = open_with_favor(pins: [
+    "Borduk", "Calmora", "Arvenia", "Drevia", "Galdor", "Hesper", "Fenwald",
+  ])
+  poach(tab, "Borduk")
+  expect tab.texts(css(".score b")) == ["25", "50"] and prompt(tab).starts_with("Gold to move.")
+}
+
+// After these, Rose would win by poaching Borduk.
+const borduk_in_peril: List<Move> = [
+  :pin(3), :pin(7), :pin(0), :pin(11), :pin(1), :pin(6), :pin(8), :pin(2),
+]
+
+test "every rival wins by a poach, which the chart marks and the replay takes back" {
+  tab = open_game(
+    Sitting { ..first_visit, rival: each(Rival.intern, :attache, :baroness) },
+    moves: borduk_in_peril,
+  )
+  rival = favor_holder(tab)
+  expect prompt(tab) == "Your move. Careful: the other side is one move from a majority."
+  pin(tab, ["Ixmoor"])
+  wait(700ms)
+  expect prompt(tab).starts_with("{rival} carried the vote. 59 votes in one bloc")
+  expect tab.texts(css(".entry:has(.poached) .name")) == ["Borduk"] and tab.is_visible("Poached")
+  expect tab.name_of(css(".entry[aria-label^=Borduk]")).ends_with("It was poached.")
+  expect favor_holder(tab) == "You" and open_coats(tab).is_empty()
+  tab.type("Replay", "9")
+  expect on_peg(tab, 3) == "Borduk, 18 votes, gold, open to a poach" and favor_holder(tab) == rival
+  expect tab.count(css(".entry .poached")) == 0 and not tab.is_visible("Poached")
+}
+
+test "a saved game can't have the rival pass up a winning poach" {
+  tab = open_game(first_visit, moves: borduk_in_peril + [Move.pin(9), Move.pin(4)])
+  wait(1s)
+  expect poached_coats(tab) == ["Borduk"] and on_peg(tab, 4) == "Kestany, 2 votes, undecided"
+}
+
+test "a hint names a winning poach, and one tap makes it" {
+  tab = open_game(Sitting { ..first_visit, rival: none }, moves: borduk_in_peril + [Move.pin(9)])
+  tab.click("Hint")
+  expect prompt(tab) == "Rose to move. The attendant whispers: poach Borduk."
+  tap(tab, "Borduk")
+  expect prompt(tab).starts_with("Rose carried the vote.")
 }

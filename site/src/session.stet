@@ -29,6 +29,7 @@ pub live step = @board.step()
 pub live shown: Position = @game.positions[@step]
 pub live standings = rank_delegations(@shown.rack)
 pub live most_tips = @standings.map(it => it.tips).max() else 0
+pub live open_to_poach = @shown.open_to_poach()
 pub live can_move = @board.can_move()
 pub live can_undo = @sitting.undo_point(@game) is not none
 

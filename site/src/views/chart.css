@@ -5,6 +5,7 @@ figcaption { display: flex; flex-wrap: wrap; gap: 0.1rem 0.55rem; margin-bottom:
 .of-votes::before { background: var(--votes) }
 .of-leverage::before { background: var(--leverage) }
 .of-paper::before { border: 1.5px solid var(--ink); border-radius: 50% }
+.of-poached { display: flex; gap: 0.2rem; align-items: center }
 
 svg { display: block; width: 100%; max-width: 30rem; font-size: 13px }
 .axis line { stroke: var(--border) }
@@ -13,6 +14,7 @@ svg { display: block; width: 100%; max-width: 30rem; font-size: 13px }
 .entry:hover .band, .entry:focus-visible .band { fill: #0000000c }
 .entry:focus:not(:focus-visible) { outline: none }
 .loyalty { fill: var(--ribbon, none); stroke: var(--ribbon-shade, var(--votes)); stroke-width: 1.5 }
+.poached path { fill: none }
 .name { fill: var(--ink) }
 .leverage { fill: var(--leverage) }
 .on-paper { fill: var(--paper); stroke: var(--ink); stroke-width: 1.5 }

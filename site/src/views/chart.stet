@@ -1,4 +1,5 @@
 // The chart of each delegation's share of the votes against its share of the leverage.
+import icons { Icon }
 import markup
 import ../rules/standing { Standing }
 
@@ -21,6 +22,9 @@ pub view Chart(standings: List<Standing>) {
       <span class="key of-votes">"Share of votes"</span>
       <span class="key of-leverage">"Share of leverage"</span>
       <span class="key of-paper">"Leverage if all could talk"</span>
+      if standings.any(it => it.coat.is_poached) {
+        <span class="of-poached"><Icon name={icons.lock}/>"Poached"</span>
+      }
     </figcaption>
     <svg viewBox="0 0 {width} {height}" role="group" aria-label="Votes against leverage">
       for percent in 0..=axis_end by percent_per_line {
@@ -52,7 +56,14 @@ view Row(entry: Standing, scale: F64, top: F64) {
     data-tip={markup.attribute_text(summary)}
   >
     <rect class="band" width={width} height={row_height}/>
-    <circle class="loyalty side-{entry.coat.loyalty()}" cx="7" cy="13" r="5"/>
+    if entry.coat.is_poached {
+      <g class="loyalty poached side-{entry.coat.loyalty()}">
+        <path d="M3.5 12V9A3.5 3.5 0 0 1 10.5 9V12"/>
+        <rect x="1" y="12" width="12" height="8" rx="1.5"/>
+      </g>
+    } else {
+      <circle class="loyalty side-{entry.coat.loyalty()}" cx="7" cy="13" r="5"/>
+    }
     <text class="name" x="18" y="18">{name}</text>
     <g transform="translate({plot_left} 0)">
       <rect class="votes" y="4" height="8" width={(scale * entry.vote_share).round_to(1)}/>
@@ -69,4 +80,5 @@ fn describe(entry: Standing) -> Text {
     + "It tips {entry.tips.with_noun("coalition", "coalitions")}, "
     + "which is {entry.leverage_share.to_fixed(1)}% of the leverage, "
     + "and would have {entry.paper_share.to_fixed(1)}% if all could talk."
+    + if entry.coat.is_poached { " It was poached." } else { "" }
 }

@@ -59,6 +59,8 @@
   rotate: -6deg;
 }
 
+.badged { position: absolute; top: 62%; right: 64%; font-size: max(13px, 2.7cqw) }
+
 .name {
   padding-inline: 0.5em;
   border-radius: 1em;

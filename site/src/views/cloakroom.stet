@@ -11,6 +11,7 @@ import ../words
 import ./coat { CoatDrawing }
 import ./confetti { Confetti }
 import ./floor_plan { center }
+import ./mark { Badge, mark_on }
 import ./wall { Wall }
 
 const at_rest = Point { x: 0.0, y: 0.0 }
@@ -105,6 +106,7 @@ view HangingCoat(entry: Standing, pull: Point?) {
     <div class="swing">
       <CoatDrawing coat={coat}/>
       <b class="ticket">"{coat.votes}"</b>
+      if mark_on(peg) is some(mark) { <span class="badged"><Badge mark={mark}/></span> }
       if winner is some(side) and linchpin(rack, side) == peg {
         <span class="offer pin side-{side.name}"><Icon name={icons.crown}/>"Kingmaker"</span>
       }
@@ -118,11 +120,12 @@ view HangingCoat(entry: Standing, pull: Point?) {
 
 view PegButton(peg: Peg, coat: Coat, ...button) {
   point = center(session.shown.rack.room, peg)
+  marked = if mark_on(peg) is some(mark) { ", {mark.label}" } else { "" }
 
   <button
     id="peg-{peg}"
     class="cell peg plain"
-    aria-label="{coat.delegation.title}, {words.votes(coat.votes)}, {coat.loyalty()}"
+    aria-label="{coat.delegation.title}, {words.votes(coat.votes)}, {coat.loyalty()}{marked}"
     aria-pressed={session.held == peg}
     aria-disabled={not session.can_move}
     style.left="{point.percent_across()}%"
