@@ -27,7 +27,11 @@ type Overlay = briefing | lobby | puzzles
 view Page() {
   var overlay: Overlay? = none
 
-  <div class="page dark" class.with-favor={session.shown.favor is not none} on.keydown.escape={session.let_go()}>
+  <div
+    class="page dark"
+    class.with-favor={session.shown.favor is not none}
+    on.keydown.escape={session.let_go()}
+  >
     <header>
       <hgroup>
         <h1>"Deals " <i>"in the"</i> " Cloakroom"</h1>

@@ -76,6 +76,9 @@ test "a bloc of exactly half the votes doesn't win, and one more vote does" {
   pin(tab, ["Borduk", "Fenwald", "Calmora", "Ixmoor", "Drevia", "Kestany", "Hesper"])
   expect tab.texts(css(".score b")) == ["50", "13"]
   expect prompt(tab) == "Rose to move. Careful: the other side is one move from a majority."
+  tab.press_in(coat("Galdor"), "enter")
+  expect prompt(tab).contains("Careful: the other side is one move from a majority. Tap Galdor")
+  tab.press("escape")
   pin(tab, ["Elsmark", "Lirrin"])
   expect prompt(tab)
     == "Gold carried the vote. 51 votes in one bloc, and it all hung on Lirrin's 1 vote."

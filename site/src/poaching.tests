@@ -149,3 +149,22 @@ test "a hint names a winning poach, and one tap makes it" {
   tap(tab, "Borduk")
   expect prompt(tab).starts_with("Rose carried the vote.")
 }
+
+test "the warning stays while a coat is held, and beside a refusal or a hint" {
+  tab = open_game(first_visit, moves: borduk_in_peril)
+  warned = "Your move. Careful: the other side is one move from a majority."
+  tap(tab, "Ixmoor")
+  expect prompt(tab) == "{warned} Tap Ixmoor again to pin it, or a neighbor to swap."
+  poach(tab, "Calmora")
+  expect prompt(tab) == "{warned} You can't poach while the other side holds the favor."
+  tab.click("Hint")
+  expect prompt(tab).starts_with("{warned} The attendant whispers:")
+}
+
+test "a side that a poach could still save isn't told that a majority is out of reach" {
+  tab = open_with_favor(pins: ["Arvenia", "Calmora", "Drevia"])
+  expect prompt(tab) == "Rose to move. Pick a coat, to pin, swap or poach it."
+  pin(tab, ["Elsmark", "Borduk"])
+  expect prompt(tab)
+    == "Rose to move. You can't reach 51 by pins alone. Poach, or keep their coats apart until the bell."
+}

@@ -32,31 +32,35 @@ pub fn headline(sitting: Sitting, position: Position) -> Text {
   }
 }
 
-// What the person whose move it is most needs to know.
-pub fn guidance(sitting: Sitting, position: Position, held: Peg?) -> Text {
-  rack = position.rack
-  if held is some(peg) { return options_for(position, peg) }
-  if sitting.scene is :puzzle(_) { return challenge(position.moves_left.ceil_div(2)) }
-  if position.is_under_threat() {
-    return "Careful: the other side is one move from a majority."
-  }
+// A puzzle states its challenge instead.
+pub fn warning(sitting: Sitting, position: Position) -> Text? {
+  if sitting.scene is :puzzle(_) or not position.is_under_threat() { return none }
+  "Careful: the other side is one move from a majority."
+}
 
+// What the person whose move it is most needs to know, if there's no warning.
+pub fn guidance(sitting: Sitting, position: Position) -> Text {
+  rack = position.rack
+  if sitting.scene is :puzzle(_) { return challenge(position.moves_left.ceil_div(2)) }
+  can_poach = position.moves().any(move => move is :poach(_))
   if 2 * rack.votes(rack.wearing(position.turn.other())) >= rack.votes(everyone) {
-    return "You can't reach {rack.quota()} now. Keep their coats apart until the bell."
+    limit = if position.favor is none { "now" } else { "by pins alone" }
+    plan = if can_poach { "Poach, or keep" } else { "Keep" }
+    return "You can't reach {rack.quota()} {limit}. {plan} their coats apart until the bell."
   }
 
   if rack.is_majority(rack.wearing(position.turn)) {
     return "You have the votes. Now join them up."
   }
 
-  "Pick a coat, to pin it or swap it."
+  if can_poach { "Pick a coat, to pin, swap or poach it." } else { "Pick a coat, to pin it or swap it." }
 }
 
 pub fn challenge(turns: Int) -> Text {
   if turns == 1 { "Win with a single move." } else { "Win in {turns} moves of your own." }
 }
 
-fn options_for(position: Position, peg: Peg) -> Text {
+pub fn options_for(position: Position, peg: Peg) -> Text {
   coat = position.rack.coats[peg]
   name = coat.delegation.title
   if coat.ribbon is none { return "Tap {name} again to pin it, or a neighbor to swap." }

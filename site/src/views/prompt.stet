@@ -10,10 +10,14 @@ pub view Prompt() {
     words.headline(session.sitting, session.shown)
   }
 
-  live detail: Text = match session.refusal {
+  live warning: Text? = if session.can_move { words.warning(session.sitting, session.shown) } else { none }
+
+  live detail: Text? = match session.refusal {
     some(refusal) => words.excuse(refusal)
     none if session.hint is some(move) => words.advice(session.shown.rack, move)
-    none if session.can_move => words.guidance(session.sitting, session.shown, session.held)
+    none if session.held is some(peg) => words.options_for(session.shown, peg)
+    none if @warning is not none => none
+    none if session.can_move => words.guidance(session.sitting, session.shown)
     none if session.shown.outcome != :open => words.verdict(session.shown)
     none => words.minute(session.sitting, session.shown)
   }
@@ -24,8 +28,8 @@ pub view Prompt() {
   <div class="prompt" class.urgent={@is_urgent}>
     <p role="status">
       <strong>{@headline}</strong>
-      " "
-      <span>{@detail}</span>
+      if @warning is some(warning) { <span>" {warning}"</span> }
+      if @detail is some(detail) { <span>" {detail}"</span> }
     </p>
     <Buttons/>
   </div>
