@@ -19,7 +19,7 @@ pub view PuzzleBook(on.close) {
       for puzzle in Puzzle.all {
         <Choice
           title={puzzle.title}
-          detail={words.challenge(puzzle.turns)}
+          detail={describe(puzzle)}
           honor={if saving.is_solved(puzzle) { "Solved" } else { none }}
           on.click={open(puzzle)}
         >
@@ -29,4 +29,8 @@ pub view PuzzleBook(on.close) {
     </div>
     <footer><button on.click={on.close()}>"Close"</button></footer>
   </dialog.Dialog>
+}
+
+fn describe(puzzle: Puzzle) -> Text {
+  words.challenge(puzzle.turns) + if puzzle.favor == :gold { " You hold the favor." } else { "" }
 }

@@ -1,5 +1,5 @@
 import test_tabs { css, open_tab, wait }
-import ../playing { open_game, open_hall, pin, prompt, swap }
+import ../playing { favor_holder, open_game, open_hall, pin, poach, prompt, swap }
 import ../rules/sitting
 
 with test_tabs
@@ -52,4 +52,20 @@ test "someone who walks out of a summit gets their puzzle, and can leave that un
   tab.click("Puzzles")
   tab.click(css("strong", text: "Gangway!"))
   expect tab.texts(css("h2")) == ["Gangway!"]
+}
+
+test "the two puzzles with the favor can be solved, and lead to a summit of the kind last chosen" {
+  wants_favor = each(true, false)
+  tab = open_game(sitting.for_puzzle(:turncoat))
+  tab.store(:local, "wants-favor", "{wants_favor}")
+  expect favor_holder(tab) == "You"
+  poach(tab, "Calmora")
+  tab.click("Next puzzle")
+  swap(tab, "Calmora", "Jorvia")
+  wait(1s)
+  poach(tab, "Borduk")
+  tab.click("Play a summit")
+  expect favor_holder(tab) == if wants_favor { "The Baroness" } else { "" }
+  tab.click("Puzzles")
+  expect tab.texts(css(".choice:has(.honor) strong")) == ["The Turncoat", "The Long Arm"]
 }
