@@ -115,7 +115,7 @@ test "the rules can be read in the middle of a game" {
   tab = open_hall()
   pin(tab, ["Lirrin"])
   tab.click("How to play")
-  expect tab.is_visible("Votes aren't power")
+  expect tab.is_visible("Votes aren't power") and tab.is_visible("Call in the favor")
   tab.click("To the cloakroom")
   expect not tab.is_visible("Votes aren't power") and on_peg(tab, 5) == "Lirrin, 1 vote, gold"
 }

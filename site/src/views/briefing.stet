@@ -4,6 +4,7 @@ import ../rules/leverage { coalitions_of_others }
 import ../rules/rack { Coat }
 import ../rules/summit { moves_until_bell }
 import ./coat { CoatDrawing }
+import ./mark { MarkKey }
 
 const pinned = Coat { delegation: :arvenia, votes: 19, ribbon: :gold }
 const undecided = Coat { delegation: :calmora, votes: 14 }
@@ -14,10 +15,10 @@ const ally = Coat { delegation: :borduk, votes: 18, ribbon: :gold }
 pub view Briefing(on.close) {
   <dialog.Dialog class="paper light" aria-labelledby="briefing-title" on.close={on.close()}>
     <h2 id="briefing-title" tabindex="-1" autofocus>"How to play"</h2>
-    <p>"Two fixers have the cloakroom to themselves. On your turn, either pin or swap."</p>
+    <p>"Two fixers have the cloakroom to themselves. On your turn, pin, swap or, with the favor, poach."</p>
     <div class="steps">
       <Step title="Pin" coats={[pinned]}>
-        "Tap an undecided coat, and tap it again. Its votes are yours for good."
+        "Tap an undecided coat, and tap it again. Its votes are yours, unless it's poached."
       </Step>
       <Step title="Swap" coats={[undecided, opposed]}>
         "Tap any coat and then a neighbor, or drag it there. Nobody may swap the same pair straight back."
@@ -33,6 +34,18 @@ pub view Briefing(on.close) {
       "majority only once it joins. That's its leverage, which is the green bar under its name. "
       "One vote that hangs between two giants can matter more than ten in a corner."
     </p>
+    <h3>"Call in the favor"</h3>
+    <p>
+      "There's one favor, and whoever moves second starts with it. Its holder may poach a coat of "
+      "the other ribbon, by tapping it twice. That takes a move: the coat changes sides, and so "
+      "does the favor."
+    </p>
+    <p>
+      "Add up the leverage of your coats that neighbor it. That's the pressure, and it must be "
+      "greater than the coat's own leverage. A poached coat can never be poached again."
+    </p>
+    <div class="picture"><MarkKey/></div>
+    <p>"For a classic game, where ribbons are for good, switch the favor off under New summit."</p>
     <footer><button class="primary" on.click={on.close()}>"To the cloakroom"</button></footer>
   </dialog.Dialog>
 }
