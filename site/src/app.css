@@ -1,6 +1,6 @@
 .page {
   /* The board is as big as it can be while its tally and buttons still fit in the window. */
-  --board-width: clamp(34rem, (100dvh - 15.5rem - var(--key-height, 0rem)) * 4 / 3, 60rem);
+  --board-width: clamp(34rem, (100dvh - 16.3rem - var(--key-height, 0rem)) * 4 / 3, 60rem);
   --dossier-width: 26rem;
   max-width: calc(var(--board-width) + var(--dossier-width) + 4rem);
   margin-inline: auto;

@@ -65,7 +65,8 @@ test "the tally tells a side's biggest bloc from all that it has pinned" {
   tab = open_hall()
   pin(tab, ["Arvenia", "Borduk", "Galdor", "Fenwald", "Drevia"])
   expect tab.texts(css(".score b")) == ["25", "18"]
-  expect tab.texts(css(".score small")) == ["joined, of 38 pinned", "joined, of 26 pinned"]
+  expect tab.texts(css(".score .count"))
+    == ["25 votes joined 38 held in all", "18 votes joined 26 held in all"]
   expect tab.attribute(css(".bar .joined.side-gold"), "style") == "width: 25%;"
   expect tab.attribute(css(".bar .pinned.side-rose"), "style") == "width: 26%;"
   expect tab.texts(css(".bell")) == ["25 moves left"]

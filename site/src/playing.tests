@@ -52,4 +52,6 @@ pub fn on_peg(tab: BrowserTab, peg: Int) -> Text { tab.name_of(css("#peg-{peg}")
 pub fn prompt(tab: BrowserTab) -> Text { tab.texts(css(".prompt [role=status]")).join("") }
 
 // This is empty if the page shows no favor.
-pub fn favor_holder(tab: BrowserTab) -> Text { tab.texts(css(".score:has(.favor) strong")).join(" and ") }
+pub fn favor_holder(tab: BrowserTab) -> Text {
+  tab.texts(css(".score:has(.favor) strong")).join(" and ")
+}

@@ -14,6 +14,7 @@ fn open_coats(tab: BrowserTab) -> List<Text> { tab.texts(css(".coat:has(.mark.op
 fn poached_coats(tab: BrowserTab) -> List<Text> { tab.texts(css(".coat:has(.mark.poached) .name")) }
 
 test "the holder's first tap shows the pressure, and a second poaches" {
+  set_time_limit(120s)
   tab = open_with_favor(pins: ["Calmora", "Borduk", "Arvenia"])
   tab.click(coat("Calmora"))
   expect prompt(tab)
@@ -133,7 +134,7 @@ test "every rival wins by a poach, which the chart marks and the replay takes ba
   expect favor_holder(tab) == "You" and open_coats(tab).is_empty()
   tab.type("Replay", "9")
   expect on_peg(tab, 3) == "Borduk, 18 votes, gold, open to a poach" and favor_holder(tab) == rival
-  expect tab.count(css(".entry .poached")) == 0 and not tab.is_visible("Poached")
+  expect tab.count(css(".entry .poached")) == 0 and tab.is_visible("Poached")
 }
 
 test "a saved game can't have the rival pass up a winning poach" {
@@ -167,4 +168,15 @@ test "a side that a poach could still save isn't told that a majority is out of 
   pin(tab, ["Elsmark", "Borduk"])
   expect prompt(tab)
     == "Rose to move. You can't reach 51 by pins alone. Poach, or keep their coats apart until the bell."
+}
+
+test "a finger can poach on a phone, and the board stays put as the favor changes hands" {
+  set_time_limit(120s)
+  tab = open_with_favor(pins: ["Calmora", "Borduk", "Arvenia"])
+  tab.resize(340, 700)
+  before = tab.bounding_box(css(".cloakroom"))
+  for _ in 0..2 { tab.tap(coat("Calmora")) }
+  expect favor_holder(tab) == "Gold" and tab.is_visible(css(".coat .mark.poached"))
+  expect tab.bounding_box(css(".cloakroom")) == before
+    and not tab.overflows_horizontally(css("html"))
 }

@@ -37,7 +37,9 @@ pub fn wants_favor() -> Bool { @favor_slot.value }
 pub fn keep_wants_favor(is_wanted: Bool) { @favor_slot.set(is_wanted) }
 
 pub fn quickest_win(summit: Summit, rival: Rival, has_favor: Bool) -> Int? {
-  wins = @honors_slot.value.wins.filter(win => win.summit == summit and win.rival == rival and win.has_favor == has_favor)
+  wins = @honors_slot.value.wins.filter(
+    win => win.summit == summit and win.rival == rival and win.has_favor == has_favor
+  )
   wins.map(win => win.moves).min()
 }
 

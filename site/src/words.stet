@@ -53,7 +53,11 @@ pub fn guidance(sitting: Sitting, position: Position) -> Text {
     return "You have the votes. Now join them up."
   }
 
-  if can_poach { "Pick a coat, to pin, swap or poach it." } else { "Pick a coat, to pin it or swap it." }
+  if can_poach {
+    "Pick a coat, to pin, swap or poach it."
+  } else {
+    "Pick a coat, to pin it or swap it."
+  }
 }
 
 pub fn challenge(turns: Int) -> Text {

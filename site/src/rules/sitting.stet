@@ -33,7 +33,11 @@ pub fn Sitting.title(self) -> Text {
 pub fn Sitting.start(self) -> Position {
   claim if @scene is :summit(_, _) { result.moves_left == 30 and result.turn == @opener }
   claim if @scene is :summit(_, _) {
-    if @has_favor { result.favor is some(holder) and holder != result.turn } else { result.favor is none }
+    if @has_favor {
+      result.favor is some(holder) and holder != result.turn
+    } else {
+      result.favor is none
+    }
   }
 
   claim if @scene is :puzzle(_) { result.moves_left < 30 and result.turn == :gold }

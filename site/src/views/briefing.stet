@@ -15,7 +15,9 @@ const ally = Coat { delegation: :borduk, votes: 18, ribbon: :gold }
 pub view Briefing(on.close) {
   <dialog.Dialog class="paper light" aria-labelledby="briefing-title" on.close={on.close()}>
     <h2 id="briefing-title" tabindex="-1" autofocus>"How to play"</h2>
-    <p>"Two fixers have the cloakroom to themselves. On your turn, pin, swap or, with the favor, poach."</p>
+    <p>
+      "Two fixers have the cloakroom to themselves. On your turn, pin, swap or, with the favor, poach."
+    </p>
     <div class="steps">
       <Step title="Pin" coats={[pinned]}>
         "Tap an undecided coat, and tap it again. Its votes are yours, unless it's poached."

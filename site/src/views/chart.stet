@@ -10,7 +10,8 @@ const axis_height = 18.0
 const row_height = 27.0
 const percent_per_line = 10
 
-pub view Chart(standings: List<Standing>) {
+// The key follows `has_favor`, so that it doesn't push the replay's slider about.
+pub view Chart(standings: List<Standing>, has_favor: Bool) {
   greatest =
     standings.map(it => max(it.vote_share, max(it.leverage_share, it.paper_share))).max() else 0.0
   axis_end = greatest.ceil().to_int_clamped(1, 100)
@@ -22,7 +23,7 @@ pub view Chart(standings: List<Standing>) {
       <span class="key of-votes">"Share of votes"</span>
       <span class="key of-leverage">"Share of leverage"</span>
       <span class="key of-paper">"Leverage if all could talk"</span>
-      if standings.any(it => it.coat.is_poached) {
+      if has_favor {
         <span class="of-poached"><Icon name={icons.lock}/>"Poached"</span>
       }
     </figcaption>

@@ -64,6 +64,7 @@
 .name {
   padding-inline: 0.5em;
   border-radius: 1em;
+  background: var(--wall);
   font: 600 max(11px, 2.15cqw) / 1.15 var(--font-heading);
   letter-spacing: 0.03em;
   text-shadow: 0 1px 3px #000;
@@ -71,7 +72,7 @@
 
 .just-moved .name { background: var(--paper); color: var(--ink); text-shadow: none }
 
-.gauge { width: 48%; height: max(3px, 0.65cqw); margin-top: 0.3cqw; border-radius: 1em; background: #0007 }
+.gauge { width: 48%; height: max(3px, 0.65cqw); margin-top: 0.3cqw; border-radius: 1em; background: var(--night) }
 .gauge span { display: block; height: 100%; border-radius: inherit; background: var(--leverage); transition: width 0.5s }
 
 .peg { padding: 0; border-radius: 2cqw; background: none; opacity: 1; cursor: pointer; -webkit-tap-highlight-color: transparent }

@@ -147,7 +147,9 @@ view Offer(peg: Peg) {
       <span class="offer pin side-{session.shown.turn.name}"><Icon name={icons.award}/>"Pin"</span>
     }
     :poach(_) => if is_allowed {
-      <span class="offer pin side-{session.shown.turn.name}"><Icon name={icons.handshake}/>"Poach"</span>
+      <span class="offer pin side-{session.shown.turn.name}">
+        <Icon name={icons.handshake}/>"Poach"
+      </span>
     }
     :swap(_, _) if is_allowed => <span class="offer" class.hinted={session.hint == move}>
       <Icon name={icons.arrow_left_right}/>"Swap"

@@ -5,7 +5,7 @@ import ./chart { Chart }
 
 pub view Debrief() {
   <p class="finding">{words.finding(session.standings)}</p>
-  <Chart standings={session.standings}/>
+  <Chart standings={session.standings} has_favor={session.shown.favor is not none}/>
   <label class="replay">
     "Replay"
     <input

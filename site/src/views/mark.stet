@@ -4,8 +4,8 @@ import ../rules/group { Peg, has }
 import ../session
 
 pub table Mark | label: Str {
-  open    | "open to a poach"
-  poached | "poached"
+  open         | "open to a poach"
+  poached      | "poached"
 }
 
 pub fn mark_on(peg: Peg) -> Mark? {

@@ -10,7 +10,11 @@ pub view Prompt() {
     words.headline(session.sitting, session.shown)
   }
 
-  live warning: Text? = if session.can_move { words.warning(session.sitting, session.shown) } else { none }
+  live warning: Text? = if session.can_move {
+    words.warning(session.sitting, session.shown)
+  } else {
+    none
+  }
 
   live detail: Text? = match session.refusal {
     some(refusal) => words.excuse(refusal)

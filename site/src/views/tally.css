@@ -1,10 +1,12 @@
 .tally { display: grid; grid-template-columns: 1fr auto 1fr; gap: 0.3rem; align-items: end }
 p { margin: 0 }
 
-.score { display: flex; gap: 0.5rem; align-items: center; color: var(--ribbon); line-height: 1.15 }
-.score.side-rose { flex-direction: row-reverse; text-align: right }
-.score b { font: 700 clamp(1.5rem, 5vw, 2.2rem) / 1 var(--font-heading); font-variant-numeric: lining-nums }
-.score small { display: block; color: var(--haze); font-size: 0.75rem }
+.score { display: grid; align-self: stretch; align-content: space-between; color: var(--ribbon); line-height: 1.15 }
+.score p { display: flex; flex-wrap: wrap; gap: 0.1rem 0.6rem; align-items: center; min-height: 1.25rem }
+.score.side-rose p { justify-content: end; text-align: right }
+.score .count { align-items: baseline; font-size: 0.8rem }
+.score b { font: 700 clamp(1.4rem, 5vw, 1.8rem) / 1 var(--font-heading); font-variant-numeric: lining-nums }
+.score small { color: var(--haze); font-size: 0.75rem }
 .terms { color: var(--haze); font-size: 0.8rem; line-height: 1.3; text-align: center }
 .bell { display: flex; gap: 0.3rem; align-items: center }
 .quota { color: var(--paper); font-weight: 700 }
@@ -29,3 +31,9 @@ p { margin: 0 }
 .bar::after { content: ""; position: absolute; inset: -4px calc(50% - 1px); background: var(--paper) }
 .joined { background: var(--ribbon) }
 .pinned { background: repeating-linear-gradient(120deg, var(--ribbon) 0 2px, transparent 0 6px); opacity: 0.7 }
+
+/* Each part gets its own line, so that the board doesn't jump when the favor changes hands. */
+@media (max-width: 40rem) {
+  .score p, .score .count { flex-direction: column; align-items: start }
+  .score.side-rose p { align-items: end; justify-content: start }
+}

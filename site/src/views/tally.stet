@@ -38,14 +38,21 @@ pub view Tally() {
 fn share(rack: Rack, pegs: Group) -> F64 { percent(rack.votes(pegs), rack.votes(everyone)) }
 
 view Score(rack: Rack, side: Side) {
-  <p class="score side-{side.name}">
-    <b>"{rack.votes(rack.bloc(side))}"</b>
-    <span>
+  joined = rack.votes(rack.bloc(side))
+
+  <div class="score side-{side.name}">
+    <p>
       <strong>{words.fixer_name(session.sitting, side)}</strong>
-      <small>"joined, of {rack.votes(rack.wearing(side))} pinned"</small>
-    </span>
-    if session.shown.favor == side {
-      <span class="favor"><Icon name={icons.handshake}/>"Holds the favor"</span>
-    }
-  </p>
+      if session.shown.favor == side {
+        <span class="favor"><Icon name={icons.handshake}/>"Favor in hand"</span>
+      }
+    </p>
+    <p class="count">
+      <span>
+        <b>"{joined}"</b> if joined == 1 { " vote joined" } else { " votes joined" }
+      </span>
+      " "
+      <small>"{rack.votes(rack.wearing(side))} held in all"</small>
+    </p>
+  </div>
 }

@@ -4,10 +4,15 @@ svg { display: block; width: 100% }
 
 /* A coat hangs a little above the middle of its cell, to leave room for its name. */
 .whispers, .territory { translate: 0 -16px; stroke-linecap: round }
-.whispers { stroke: #ffffff38; stroke-width: 3; stroke-dasharray: 0 9 }
+.whispers { stroke: #d5e4ea; stroke-width: 5; stroke-dasharray: 0 11 }
 .territory { fill: var(--ribbon); opacity: 0.42 }
 .territory line { stroke: var(--ribbon); stroke-width: 64 }
 .territory > * { animation: spread 0.6s ease-in }
+
+/* The drawing shrinks on a phone, so its dots grow. */
+@container (max-width: 32rem) {
+  .whispers { stroke-width: 8; stroke-dasharray: 0 12.5 }
+}
 
 @keyframes spread {
   from { opacity: 0 }

@@ -17,12 +17,12 @@ pub view Wall(summit: Summit, rack: Rack) {
       />
     }
     <Furniture summit={summit}/>
+    for side in Side.all { <Territory rack={rack} side={side}/> }
     <g class="whispers">
       for i, pair in rack.room.pairs key i {
         <Link from={center(rack.room, pair.0)} to={center(rack.room, pair.1)}/>
       }
     </g>
-    for side in Side.all { <Territory rack={rack} side={side}/> }
   </svg>
 }
 
