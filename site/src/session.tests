@@ -122,7 +122,9 @@ test "following a hint to swap an undecided coat doesn't pin it by accident" {
   swap(tab, "Arvenia", "Lirrin")
   pin(tab, ["Borduk", "Fenwald", "Calmora", "Ixmoor", "Arvenia"])
   tab.click("Hint")
-  expect prompt(tab) == "Rose to move. The attendant whispers: swap Lirrin with Arvenia."
+  expect prompt(tab)
+    == "Rose to move. Careful: the other side is one move from a majority. "
+      + "The attendant whispers: swap Lirrin with Arvenia."
   swap(tab, "Lirrin", "Arvenia")
   expect on_peg(tab, 5) == "Lirrin, 1 vote, undecided"
 }
