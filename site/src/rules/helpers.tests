@@ -28,7 +28,7 @@ pub fn rack_of(votes: [u8], ribbons: Str = ".... .... ....") -> Rack {
     ribbon: ribbon_for(marks[peg]),
   })
 
-  Rack { room: Frozen.of(Room(hall)), coats }
+  Rack(Room(hall), coats)
 }
 
 pub fn random_rack(seed: u32) -> Rack {

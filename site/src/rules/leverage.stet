@@ -1,7 +1,7 @@
 // How often each delegation could tip a coalition. Nothing is sampled: every coalition is tried.
 import ./family { Family }
 import ./group { Group, Peg, everyone, group_count, is_within, only, peg_count, union }
-import ./rack { Rack }
+import ./rack { Rack, votes_add_up }
 
 // The other eleven delegations can form this many coalitions.
 pub const coalitions_of_others = group_count / 2
@@ -25,14 +25,15 @@ spec fn times_tipped(peg: Peg, wins: fn(Group) -> Bool) -> Int {
 
 // For each peg, the number of coalitions that its coat tips.
 pub fn in_cloakroom(rack: Rack) -> List<Int> {
+  claim terminates
+  claim never panics
   claim result.size == peg_count
   claim every peg: Peg {
     result[peg] == times_tipped(peg, coalition => carries(rack, coalition))
   }
 
-  var winners = majorities(rack)
-  winners.keep_common(rack.room.connected_groups)
-  winners.add_supersets()
+  winners = majorities(rack).common(rack.connected_groups).supersets()
+  prove every coalition: Group { winners.has(coalition) == carries(rack, coalition) }
   count_tips(winners)
 }
 
@@ -54,9 +55,18 @@ fn majorities(rack: Rack) -> Family {
   low = List.filled_by(64, n => u16(rack.votes(u16(n))))
   high = List.filled_by(64, n => u16(rack.votes(u16(n) << 6)))
   quota = rack.quota()
+  prove every pegs: Group {
+    rack.votes(pegs) == rack.votes(pegs & 63) + rack.votes((pegs >> 6) << 6)
+  } by {
+    votes_add_up(rack, peg_count, pegs & 63, (pegs >> 6) << 6, pegs)
+  }
+
   family.matching(pegs => low[pegs & 63] + high[pegs >> 6] >= quota)
 }
 
 fn count_tips(winners: Family) -> List<Int> {
+  claim result.size == peg_count
+  claim every peg: Peg { result[peg] == winners.tipped_before(group_count, peg) }
+
   List.filled_by(peg_count, peg => winners.count_tipped_by(peg))
 }

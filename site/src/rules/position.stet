@@ -1,7 +1,7 @@
 // One moment of a game, and the moves that lead on from it.
-import ./group { Group, Peg, all_pegs, has, peg_count }
+import ./group { Group, Peg, all_pegs, has, only, peg_count, union }
 import ./leverage
-import ./pressure { Contest, weigh }
+import ./pressure { Contest, summed_leverage, weigh }
 import ./rack { Coat, Rack, Side, delegations_differ }
 
 pub type Move = pin(Peg) | swap(Peg, Peg) | poach(Peg)
@@ -89,15 +89,8 @@ pub fn Position.contest(self, peg: Peg) -> Contest {
 
 pub spec fn Position.leverage_of(self, peg: Peg) -> Int { leverage.in_cloakroom(@rack)[peg] }
 
-// The summed leverage of the poacher's coats on neighboring pegs.
 spec fn Position.pressure_on(self, target: Peg, poacher: Side) -> Int {
-  all_pegs.sum(
-    peg => if @rack.room.are_neighbors(target, peg) and @rack.coats[peg].ribbon == poacher {
-      @leverage_of(peg)
-    } else {
-      0
-    }
-  )
+  summed_leverage(@rack, leverage.in_cloakroom(@rack), poacher, target)
 }
 
 // All that a poach needs, apart from its being the poacher's turn.
@@ -111,6 +104,8 @@ spec fn Position.could_poach(self, poacher: Side, peg: Peg) -> Bool {
 
 // The coats that the favor's holder could poach as they hang now, whoever's turn it is.
 pub fn Position.open_to_poach(self) -> Group {
+  claim terminates
+  claim never panics
   claim every peg: Peg {
     has(result, peg) == (@favor is some(holder) and @could_poach(holder, peg))
   }
@@ -118,12 +113,17 @@ pub fn Position.open_to_poach(self) -> Group {
   holder = @favor else return 0
   if @outcome != :open { return 0 }
   tips = leverage.in_cloakroom(@rack)
-  group.matching(peg => {
-    coat = @rack.coats[peg]
-    coat.ribbon == holder.other()
-      and not coat.is_poached
-      and weigh(@rack, tips, holder, peg).gives_way()
-  })
+  var found: Group = 0
+  for peg, coat in @rack.coats {
+    invariant every other: Peg {
+      has(found, other) == (other < peg and @could_poach(holder, other))
+    }
+
+    if coat.ribbon != holder.other() or coat.is_poached { continue }
+    if weigh(@rack, tips, holder, peg).gives_way() { found = union(found, only(peg)) }
+  }
+
+  found
 }
 
 spec fn Position.has_just_swapped(self, a: Peg, b: Peg) -> Bool {
@@ -203,6 +203,17 @@ pub proof fn no_reply_undoes_a_swap(start: Position, a: Peg, b: Peg, reply: Move
   claim now[a].delegation != before[a].delegation and now[b].delegation != before[b].delegation
 }
 
+// Nobody loses a coat but to a poach by the favor's holder, and nobody ever loses a poached one.
+pub proof fn ribbons_stay_on(start: Position, move: Move, from: Peg, to: Peg) {
+  require start.allows(move)
+
+  spec before = start.rack.coats[from]
+  spec now = start.after(move).rack.coats[to]
+  claim if now.delegation == before.delegation and before.ribbon is not none and now != before {
+    move == :poach(from) and start.favor == now.ribbon and not before.is_poached and now.is_poached
+  }
+}
+
 // Lists the poaches, the pins and then the swaps. Each swap is listed once, with its lower peg
 // first.
 pub fn Position.moves(self) -> List<Move> {
@@ -212,7 +223,7 @@ pub fn Position.moves(self) -> List<Move> {
   }
 
   claim every peg: Peg {
-    if @allows(:poach(peg)) { result.has(:poach(peg)) }
+    if @could_poach(@turn, peg) { result.has(:poach(peg)) }
   }
 
   claim every a: Peg {
@@ -221,11 +232,23 @@ pub fn Position.moves(self) -> List<Move> {
     }
   }
 
-  var found = @poaches()
+  var pins = List<Move>()
   for peg in 0..peg_count {
-    if @allows(:pin(peg)) { found.push(:pin(peg)) }
+    if @allows(:pin(peg)) { pins.push(:pin(peg)) }
   }
 
+  @poaches() + pins + @swaps()
+}
+
+fn Position.swaps(self) -> List<Move> {
+  claim every move in result { @allows(move) }
+  claim every a: Peg {
+    every b: Peg {
+      if a < b and @allows(:swap(a, b)) { result.has(:swap(a, b)) }
+    }
+  }
+
+  var found = List<Move>()
   for (a, b) in @rack.room.pairs {
     if @allows(:swap(a, b)) { found.push(:swap(a, b)) }
   }
@@ -236,7 +259,7 @@ pub fn Position.moves(self) -> List<Move> {
 fn Position.poaches(self) -> List<Move> {
   claim every move in result { @allows(move) }
   claim every peg: Peg {
-    if @allows(:poach(peg)) { result.has(:poach(peg)) }
+    if @could_poach(@turn, peg) { result.has(:poach(peg)) }
   }
 
   if @favor != @turn { return [] }
@@ -275,6 +298,23 @@ pub fn Position.winning_move(self) -> Move? {
     every b: Peg {
       if @wins_by(:swap(a, b)) { listed.has(:swap(a, b)) or listed.has(:swap(b, a)) }
     }
+  }
+
+  prove every peg: Peg {
+    if @wins_by(:pin(peg)) { listed.has(:pin(peg)) }
+  }
+
+  prove every peg: Peg {
+    if @wins_by(:poach(peg)) { listed.has(:poach(peg)) }
+  }
+
+  prove every move: Move {
+    if @wins_by(move) {
+      listed.has(move)
+        or (move is :swap(a, b) and listed.has(:swap(b, a)) and @wins_by(:swap(b, a)))
+    }
+  } by {
+    cases move
   }
 
   listed.first_where(move => @wins_by(move))

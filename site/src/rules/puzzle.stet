@@ -56,7 +56,7 @@ const layouts: List<List<Coat>> = Puzzle.all.map(puzzle => puzzle.read_diagram()
 
 pub fn Puzzle.start(self) -> Position {
   coats = layouts[Int(self)]
-  Position(Rack { room: Frozen.of(@summit.room()), coats }, :gold, 2 * @turns - 1, favor: @favor)
+  Position(Rack(@summit.room(), coats), :gold, 2 * @turns - 1, favor: @favor)
 }
 
 pub fn Puzzle.next(self) -> Puzzle? { Puzzle.all.get(Int(self) + 1) }

@@ -1,5 +1,6 @@
 // The coats as they hang, and the rule for a winning bloc.
 import ./delegation { Delegation }
+import ./family { Family }
 import ./group { Group, Peg, everyone, has, is_within, overlaps, peg_count, union }
 import ./room { Room }
 
@@ -16,8 +17,20 @@ pub data Coat { delegation: Delegation, votes: u8, ribbon: Side? = none, is_poac
 
 pub fn Coat.loyalty(self) -> Text { @ribbon?.name else "undecided" }
 
-// There's a coat for each peg, in the pegs' order.
-pub data Rack { room: Frozen<Room>, coats: List<Coat> } where coats.size == peg_count
+// There's a coat for each peg, in the pegs' order. The connected groups are found just once, since
+// no move changes them.
+pub type Rack {
+  pub readonly room: Frozen<Room>,
+  pub readonly connected_groups: Frozen<Family>,
+  pub coats: List<Coat>,
+} where coats.size == peg_count
+  claim @room.connects_just(@connected_groups)
+
+pub fn Rack.new(room: Room, take coats: List<Coat>) -> Rack {
+  require coats.size == peg_count
+
+  Rack { room: Frozen.of(room), connected_groups: Frozen.of(room.connected_groups()), coats }
+}
 
 pub spec fn delegations_differ(coats: [Coat]) -> Bool {
   coats.all_distinct(coat => coat.delegation)
@@ -49,6 +62,14 @@ proof fn part_has_fewer_votes(rack: Rack, end: Int, part: Group, whole: Group) {
   claim rack.votes_before(end, part) <= rack.votes_before(end, whole)
 
   if end > 0 { part_has_fewer_votes(rack, end - 1, part, whole) }
+}
+
+pub proof fn votes_add_up(rack: Rack, end: Int, first: Group, second: Group, both: Group) {
+  require 0 <= end <= peg_count and (first & second) == 0 and (first | second) == both
+  claim rack.votes_before(end, both)
+    == rack.votes_before(end, first) + rack.votes_before(end, second)
+
+  if end > 0 { votes_add_up(rack, end - 1, first, second, both) }
 }
 
 // The fewest votes that make a majority.

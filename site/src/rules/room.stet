@@ -13,23 +13,15 @@ pub fn Spot.is_beside(self, other: Spot) -> Bool {
   (rails == 0 and columns == 2) or (rails == 1 and columns == 1)
 }
 
-// Each peg's neighbors.
-type Links { neighbors: List<Group> } where neighbors.size == peg_count
-  claim every a: Peg {
-    every b: Peg { has(@neighbors[a], b) == has(@neighbors[b], a) }
-  }
-
 pub type Room {
   pub readonly spots: List<Spot>,
   pub readonly pairs: List<(Peg, Peg)>,
-  pub readonly connected_groups: Family,
-  links: Links,
+  neighbors: List<Group>,
 }
-  claim @spots.size == peg_count
+  claim @spots.size == peg_count and @neighbors.size == peg_count
   claim every a: Peg {
-    every b: Peg { @links.are_neighbors(a, b) == @spots[a].is_beside(@spots[b]) }
+    every b: Peg { has(@neighbors[a], b) == @spots[a].is_beside(@spots[b]) }
   }
-  claim every pegs: Group { @connected_groups.has(pegs) == @links.is_connected(pegs) }
   // The board draws a line for each pair, so they're all the neighbors, once each, and no others.
   claim every a: Peg {
     every b: Peg {
@@ -52,13 +44,7 @@ pub fn Room.new(plan: [Text]) -> Room {
   if spots.size != peg_count { panic("a plan needs a dozen pegs") }
   pairs = neighboring_pairs(spots)
   if pairs.size < 2 { panic("a plan needs two pairs of neighbors") }
-  links = Links { neighbors: spots.map(spot => pegs_beside(spot, spots)) }
-  Room {
-    spots,
-    pairs,
-    connected_groups: family.matching(pegs => links.is_in_one_piece(pegs)),
-    links,
-  }
+  Room { spots, pairs, neighbors: spots.map(spot => pegs_beside(spot, spots)) }
 }
 
 fn neighboring_pairs(spots: [Spot]) -> List<(Peg, Peg)> {
@@ -97,21 +83,11 @@ pub fn Room.are_neighbors(self, a: Peg, b: Peg) -> Bool {
   claim result == @spots[a].is_beside(@spots[b])
   claim result == @spots[b].is_beside(@spots[a])
 
-  @links.are_neighbors(a, b)
+  has(@neighbors[a], b)
 }
-
-pub spec fn Room.is_connected(self, pegs: Group) -> Bool { @links.is_connected(pegs) }
-
-pub fn Room.reach(self, start: Peg, members: Group) -> Group {
-  require has(members, start)
-
-  @links.reach(start, members)
-}
-
-fn Links.are_neighbors(self, a: Peg, b: Peg) -> Bool { has(@neighbors[a], b) }
 
 // However a connected group is cut in two, a pair of neighbors lies across the cut.
-spec fn Links.is_connected(self, pegs: Group) -> Bool {
+pub spec fn Room.is_connected(self, pegs: Group) -> Bool {
   every part: Group {
     if cuts(part, pegs) { @is_bridged(part, pegs) }
   }
@@ -121,7 +97,7 @@ spec fn cuts(part: Group, pegs: Group) -> Bool {
   overlaps(pegs, part) and not is_within(pegs, part)
 }
 
-spec fn Links.is_bridged(self, part: Group, pegs: Group) -> Bool {
+spec fn Room.is_bridged(self, part: Group, pegs: Group) -> Bool {
   any a: Peg {
     any b: Peg {
       has(pegs, a) and has(pegs, b) and has(part, a) and not has(part, b) and @are_neighbors(a, b)
@@ -130,7 +106,7 @@ spec fn Links.is_bridged(self, part: Group, pegs: Group) -> Bool {
 }
 
 // These pegs and all their neighbors.
-fn Links.around(self, pegs: Group) -> Group {
+fn Room.around(self, pegs: Group) -> Group {
   claim every b: Peg {
     has(result, b) == (has(pegs, b) or any a: Peg { has(pegs, a) and @are_neighbors(a, b) })
   }
@@ -150,7 +126,7 @@ fn Links.around(self, pegs: Group) -> Group {
 
 // All the members that word can reach from `start`, passing only from neighbor to neighbor among
 // them.
-fn Links.reach(self, start: Peg, members: Group) -> Group {
+pub fn Room.reach(self, start: Peg, members: Group) -> Group {
   require has(members, start)
   claim terminates
   claim has(result, start) and is_within(result, members) and @is_connected(result)
@@ -171,7 +147,20 @@ fn Links.reach(self, start: Peg, members: Group) -> Group {
   }
 }
 
-fn Links.is_in_one_piece(self, pegs: Group) -> Bool {
+// The family has all of this room's connected groups, and no others.
+pub spec fn Room.connects_just(self, groups: Family) -> Bool {
+  opaque
+
+  every pegs: Group { groups.has(pegs) == @is_connected(pegs) }
+}
+
+pub fn Room.connected_groups(self) -> Family {
+  claim @connects_just(result)
+
+  family.matching(pegs => @is_in_one_piece(pegs))
+}
+
+fn Room.is_in_one_piece(self, pegs: Group) -> Bool {
   claim result == @is_connected(pegs)
 
   start = group.all_pegs.first_where(peg => has(pegs, peg)) else return true

@@ -35,6 +35,8 @@ const rooms: List<Room> = Summit.all.map(summit => Room(plan(summit)))
 pub fn Summit.room(self) -> Room { rooms[Int(self)] }
 
 pub fn Summit.coats(self) -> List<Coat> {
+  claim result.size == Delegation.all.size and delegations_differ(result)
+
   shares = votes(self)
   Delegation.all.map(delegation => Coat { delegation, votes: shares[Int(delegation)] })
 }
@@ -43,8 +45,14 @@ pub fn Summit.coats(self) -> List<Coat> {
 pub fn Summit.deal(self, seed: u32) -> Rack {
   claim is_permutation(result.coats, @coats()) and delegations_differ(result.coats)
 
-  var coats = @coats()
+  Rack(@room(), shuffled(@coats(), seed))
+}
+
+fn shuffled(take coats: List<Coat>, seed: u32) -> List<Coat> {
+  claim is_permutation(result, old coats)
+  claim if delegations_differ(old coats) { delegations_differ(result) }
+
   var dice = random.new(seed)
   dice.shuffle(edit coats)
-  Rack { room: Frozen.of(@room()), coats }
+  coats
 }
