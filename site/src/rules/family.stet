@@ -129,6 +129,8 @@ table bits_lacking(peg: Peg) -> u16 {
   else => 0x00ff
 }
 
+// Adding one of the first four pegs moves a group along its word, and any other moves it to
+// another word.
 fn Family.grown_word(self, index: Index, peg: Peg) -> u16 {
   claim every bit: Bit {
     is_set(result, bit)
@@ -160,6 +162,7 @@ pub fn Family.count_tipped_by(self, peg: Peg) -> Int {
 
   var count = 0
   for index in 0..word_count {
+    // Counting a word's ones is the same as trying its sixteen groups one by one.
     invariant count == @tipped_before(index * word_size, peg)
 
     word = @tipped_word(index, peg)
@@ -198,6 +201,5 @@ proof fn counting_a_word(groups: Family, peg: Peg, index: Index, word: u16, end:
   if end > 0 {
     counting_a_word(groups, peg, index, word, end - 1)
     counting_a_bit(word, end - 1)
-    prove group.numbered(index * word_size + end - 1) == group_at(index, end - 1)
   }
 }

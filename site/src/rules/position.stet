@@ -293,6 +293,11 @@ pub fn Position.winning_move(self) -> Move? {
     every b: Peg { @wins_by(:swap(a, b)) == @wins_by(:swap(b, a)) }
   }
 
+  // The list's claim about poaches is in these terms.
+  prove every peg: Peg {
+    if @wins_by(:poach(peg)) { @could_poach(@turn, peg) }
+  }
+
   listed = @moves()
   prove every a: Peg {
     every b: Peg {
