@@ -293,11 +293,6 @@ pub fn Position.winning_move(self) -> Move? {
     every b: Peg { @wins_by(:swap(a, b)) == @wins_by(:swap(b, a)) }
   }
 
-  // The list's claim about poaches is in these terms.
-  prove every peg: Peg {
-    if @wins_by(:poach(peg)) { @could_poach(@turn, peg) }
-  }
-
   listed = @moves()
   prove every a: Peg {
     every b: Peg {
@@ -327,6 +322,7 @@ pub fn Position.winning_move(self) -> Move? {
 
 pub fn Position.wins_by(self, move: Move) -> Bool {
   claim result == (@allows(move) and @after(move).rack.is_won_by(@turn))
+  claim if result and move is :poach(peg) { @could_poach(@turn, peg) }
 
   @allows(move) and @after(move).outcome == :won(@turn)
 }
