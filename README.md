@@ -2,7 +2,7 @@
 
 A connection game for two fixers at an imaginary summit. A dozen delegations hold 100 votes, and each talks only to those whose coats hang beside its own. Join up 51 votes under your ribbon, and then see a chart of how little the votes had to do with the power.
 
-There are four cloakrooms, three rivals and eight puzzles, and two people can share a screen.
+There are four cloakrooms, three rivals and ten puzzles, and two people can share a screen.
 
 - **To pin,** tap an undecided coat twice.
 - **To poach,** tap a coat of the other ribbon twice, while you hold the favor.
@@ -28,6 +28,15 @@ There is one favor, and whoever moves second starts with it. On their turn, its 
 - **The lobby has a switch for the favor,** which is on until you turn it off. A game without it is *classic*. Playing again keeps the choice, and quickest wins are kept separately for each way of playing.
 - **Games and wins that were saved before there was a favor are classic,** and so are the first eight puzzles.
 
+Where the ticket was silent:
+
+- **The switch is remembered once you press "Hang up the coats",** and not if you cancel. "Play again" follows the game that just ended, even an old save, and "Play a summit" after the last puzzle follows the switch.
+- **A coat that's open to a poach is marked on both sides' turns,** so that its owner can defend it.
+- **A refused poach lets go of the coat,** so that your next tap can't swap it by accident.
+- **The Intern doesn't plan poaches.** They make one to win, and may when no coat is left to pin.
+- **You hold the favor in the last two puzzles,** because the Baroness has already poached a coat. A puzzle shows its challenge in place of "Careful".
+- **A rival pauses for 0.6 s with the favor,** and 0.9 s without, which leaves it time to plan. Over 10,000 positions in Chromium, the Baroness's longest search took 0.24 s, and the longest hint 0.5 s. No phone has been timed.
+
 ## Limits
 
 - **There's no list of games.** Closing a tab loses its game if another tab has saved since, and a puzzle replaces a summit, after asking.
@@ -52,12 +61,15 @@ These are proved, for any votes and any plan of a room that has two pairs of nei
 | Every position has one coat for each of the twelve delegations, in any deal or puzzle. | summit, position |
 | Leverage is the exact number of coalitions that a delegation tips, by either measure. | leverage |
 | The list behind the table and the chart has every coat once, with its own leverage, in order of votes. The kingmaker is the smallest member that the bloc needed. | standing |
-| Whenever a move would complete a rival's majority, the rival chooses such a move. It never chooses one that's against the rules. The same goes for a hint. | rival |
+| Whenever a pin, a swap or a poach would complete a rival's majority, the rival chooses such a move. It never chooses one that's against the rules. The same goes for a hint. | rival |
 | No game on the board has a move in which the rival passed up a majority, even if it was loaded from an edited save. | sitting, board |
 | Until the game is over, a rival or a hint always finds a move. A rival's search ends, and doesn't panic unless it runs out of memory or stack. | position, search, rival |
 | When the Intern can't win at once, they pin an undecided coat with the most leverage, if one is left. | rival |
 | Whatever the reply to a swap is, neither coat is back where it was. | position |
 | A pin marks one undecided coat, a swap exchanges two neighbors, no other coat changes, and the turn passes. While the game is open, no such move is refused but the reverse of the last swap. | position |
+| A poach is allowed exactly when the game is open, the mover holds the favor, and the coat wears the other ribbon, has never been poached and is under more pressure than its leverage. It changes that coat alone. The set of coats to mark as open to a poach follows the same rule. | pressure, position |
+| No move but a poach changes a coat's ribbon once it has one, and none changes a poached coat. | position |
+| In a summit with the favor, the second player starts with it. It always has one holder, and passes with each poach and no other move. A classic summit never has it. | sitting, position |
 | A summit starts with 30 moves, each move uses one, and it's a deadlock if nobody has won when they run out. | sitting, position |
 | Each position in a game follows from the one before by such a move, even in a game that's loaded from storage. A game's setup and its list of moves give back the same game. | game, sitting |
 | A tap or a drag makes just the move that it points at, only on a person's turn, and that move leaves no coat held. A hint or the replay never changes the game. | board |
@@ -68,16 +80,16 @@ These are proved, for any votes and any plan of a room that has two pairs of nei
 The proofs stop short of these, which are only tested:
 
 - **Which pegs count as neighbors,** which all of the proofs take as given. All four rooms are compared with lists made by hand.
-- **How well the Attaché and the Baroness play,** beyond taking a win, and that they weigh leverage. Each is compared with a search of every line of play, in 400 positions.
-- **The puzzles:** that each has just one solution, and that the Baroness refutes every other first move. The tests try every line of play.
-- **The wiring:** that each control calls the right rule with the right peg, which presses count as drags, that a rival's pause begins on its turn and lasts under a second, that each change is written to storage and read back, and that wins are recorded.
-- **All that the page draws and says:** where the pegs, lines and colors are, the tally, the warnings, the table, and the chart with its percents and its Banzhaf marks. Page tests compare the figures with ones that were worked out separately.
+- **How well the Attaché and the Baroness play,** beyond taking a win, and that they weigh leverage, plan poaches and guard against them. Each is compared with a search of every line of play, in 400 positions with the favor and 400 without. Their classic moves are compared with four games from before there was a favor.
+- **The puzzles:** that each has just one solution, that only the last two have the favor and need a poach, and that the Baroness refutes every other first move. The tests try every line of play.
+- **The wiring:** that each control calls the right rule with the right peg, which presses count as drags, that a rival's pause begins on its turn and lasts under a second, that each change is written to storage and read back, that the lobby's switch reaches the game, that wins are recorded for each way of playing, and that old saves come back as classic.
+- **All that the page draws and says:** where the pegs, lines and colors are, the tally, the marks for the favor and for poaches, the warnings, the table, and the chart with its percents and its Banzhaf marks. Page tests compare the figures with ones that were worked out separately.
 
 A saved game is checked as it's loaded, and stops short at a move that breaks a rule. That includes a rival's passing up a majority, but nothing checks that its other saved moves are the ones that it would have chosen. The proofs also trust Stet's own libraries, and its model of how a page runs.
 
 ## The code
 
-site/src/rules has the game, with no vars or views, and its board.stet has what each control does. Beside that folder, session.stet holds the board and times the rival, saving.stet has what's stored, words.stet and banter.stet the sentences, and views/ the drawing.
+site/src/rules has the game, with no vars or views, and its board.stet has what each control does. Its family.stet counts coalitions sixteen at a time, which lets a rival use exact leverage throughout its search. Beside that folder, session.stet holds the board and times the rival, saving.stet has what's stored, words.stet and banter.stet the sentences, and views/ the drawing.
 
 The page uses Stet's look, dialog, tabs, tooltips, icons and data table, and the dragging helper of extra/sortable. It leaves out these parts:
 
