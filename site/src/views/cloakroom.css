@@ -59,7 +59,7 @@
   rotate: -6deg;
 }
 
-.badged { position: absolute; top: 62%; right: 64%; font-size: max(13px, 2.7cqw) }
+.badged { position: absolute; top: 62%; right: 52%; font-size: max(13px, 2.7cqw) }
 
 .name {
   padding-inline: 0.5em;
