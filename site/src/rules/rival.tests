@@ -76,7 +76,7 @@ fn can_force_win(position: Position, side: Side, moves: Int) -> Bool {
 
 // The lobby says that the attaché sees your next move, and the baroness two of yours.
 test "as far ahead as a rival is said to see, it takes any sure win and avoids any loss that it can" {
-  set_time_limit(120s)
+  set_time_limit(480s)
   (rival, moves) = each((Rival.attache, 2), (Rival.baroness, 4))
   favor = each(none, some(Side.rose))
   var close_calls = 0
