@@ -18,6 +18,17 @@ The page is written in Stet, whose pages are experimental. It has been tried onl
     stet prove          # proves the claims
     stet release        # writes the site to site/dist
 
+## An open question
+
+**Should the rounded figures decide a poach?** The ticket that added them offers a poach when their sum is the greater, but the favor's rule goes by the exact counts, and in a close call the two can disagree. 10% against 10% can be 426 against 412, which is enough, and 19% against 18% can be 766 against 770, which isn't. The exact counts still decide, since otherwise a saved game could lose a poach that was legal, and every move after it. In just those cases the page adds the counts, and then says what a second tap will really do.
+
+## The figures on the board
+
+- **Beside its green bar, each coat shows its share of all twelve coats' leverage,** to the nearest whole percent, with halves going up. The twelve needn't add up to 100.
+- **They're always for the position that's shown,** in every game and puzzle. A screen reader hears each with its coat's name and votes.
+- **The holder's first tap, and a poach that's refused for too little pressure, speak in these figures:** "Pressure 23% against leverage 15%." That pressure is the sum of the figures on the holder's neighboring coats.
+- **They're readable on a phone 340 pixels wide, and cover nothing.** A held coat hides neither its name nor its figure.
+
 ## The favor
 
 There is one favor, and whoever moves second starts with it. On their turn, its holder may poach a coat that wears the other ribbon. The coat takes the holder's ribbon, and the favor passes to the other player. That uses one move, and can win, even as the last before the bell.
