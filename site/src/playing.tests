@@ -49,6 +49,17 @@ pub fn swap(tab: BrowserTab, first: Str, second: Str) {
 
 pub fn on_peg(tab: BrowserTab, peg: Int) -> Text { tab.name_of(css("#peg-{peg}")) }
 
+// The figures on the board, in the order of the pegs that their coats hang on.
+pub fn figures(tab: BrowserTab) -> Text {
+  (names, printed) = (tab.texts(css(".coat .name")), tab.texts(css(".coat .figure")))
+  found = List.filled_by(12, peg => {
+    label = on_peg(tab, peg)
+    printed[names.find_where(name => label.starts_with(name)) else panic("the peg has no coat")]
+  })
+
+  found.join(" ")
+}
+
 pub fn prompt(tab: BrowserTab) -> Text { tab.texts(css(".prompt [role=status]")).join("") }
 
 // This is empty if the page shows no favor.

@@ -37,6 +37,12 @@ pub fn in_cloakroom(rack: Rack) -> List<Int> {
   count_tips(winners)
 }
 
+// The figures on the board: each count's share of them all, in whole percents.
+pub fn figures(tips: [Int]) -> List<Int> {
+  whole = tips.sum()
+  tips.map(part => (200 * part + whole) / (2 * whole))
+}
+
 // The same count if everyone could talk to everyone, which is Banzhaf's measure of voting power.
 pub fn on_paper(rack: Rack) -> List<Int> {
   claim result.size == peg_count

@@ -51,3 +51,9 @@ test "in every room, leverage agrees with judging the coalitions one at a time" 
     expect counts[peg] == tipped
   }
 }
+
+test "a figure is rounded to the nearest percent, with halves going up" {
+  expect figures([1, 5, 194]) == [1, 3, 97]
+  expect figures([4, 24, 26, 946]) == [0, 2, 3, 95]
+  expect figures([0, 2048, 0]) == [0, 100, 0]
+}

@@ -3,11 +3,13 @@ import ./group { Group, Peg, all_pegs, everyone, has, only, peg_count, without }
 import ./leverage
 import ./rack { Coat, Rack, Side }
 
-// The shares are percents, each of which adds up to 100 over the dozen.
+// The shares are percents, each of which adds up to 100 over the dozen. `figure` is the share of the
+// leverage as the board prints it, which is rounded.
 pub data Standing {
   peg: Peg,
   coat: Coat,
   tips: Int,
+  figure: Int,
   vote_share: F64,
   leverage_share: F64,
   paper_share: F64,
@@ -24,11 +26,13 @@ pub fn rank_delegations(rack: Rack) -> List<Standing> {
   claim every rank in 1..result.size { result[rank - 1].coat.votes >= result[rank].coat.votes }
 
   tips = leverage.in_cloakroom(rack)
+  figures = leverage.figures(tips)
   paper_tips = leverage.on_paper(rack)
   found = all_pegs.map(peg => Standing {
     peg,
     coat: rack.coats[peg],
     tips: tips[peg],
+    figure: figures[peg],
     vote_share: percent(rack.coats[peg].votes, rack.votes(everyone)),
     leverage_share: percent(tips[peg], tips.sum()),
     paper_share: percent(paper_tips[peg], paper_tips.sum()),

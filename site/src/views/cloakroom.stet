@@ -112,8 +112,11 @@ view HangingCoat(entry: Standing, pull: Point?) {
       }
     </div>
     <span class="name">{coat.delegation.title}</span>
-    <span class="gauge">
-      <span style.width="{percent(entry.tips, session.most_tips).round_to(1)}%"></span>
+    <span class="leverage">
+      <b class="figure">"{entry.figure}%"</b>
+      <span class="gauge">
+        <span style.width="{percent(entry.tips, session.most_tips).round_to(1)}%"></span>
+      </span>
     </span>
   </div>
 }
