@@ -30,7 +30,7 @@
 }
 
 /* A figure isn't dimmed, since it would be too faint to read. */
-.swing, .name, .gauge { transition: scale 0.15s, filter 0.5s }
+.swing, .name, .gauge { transition: scale 0.15s, translate 0.15s, filter 0.5s }
 .outvoted :is(.swing, .name, .gauge) { filter: brightness(0.55) saturate(0.7) }
 .dragged { z-index: 1; transition: none }
 
@@ -42,8 +42,10 @@
 }
 
 .just-moved .swing { animation: settle 1.6s ease-in-out }
-.held .swing, .dragged .swing { scale: 1.07 }
 .held .swing { animation: sway 1.1s ease-in-out infinite alternate }
+
+/* A coat is lifted as it grows, so that its hem stays above its name. */
+.held .swing, .dragged .swing { scale: 1.07; translate: 0 -9.5% }
 
 @keyframes settle {
   20% { rotate: 6deg }
@@ -73,6 +75,7 @@
 .badged { position: absolute; top: min(62%, 100% - 1.55em); right: 52%; font-size: max(13px, 2.7cqw) }
 
 .name {
+  position: relative;
   padding-inline: 0.5em;
   border-radius: 1em;
   background: var(--wall);

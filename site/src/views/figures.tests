@@ -51,9 +51,22 @@ test "the figures are big enough to read, and clear of all that's on the coats, 
   wait(1s)
   boxes = tab.bounding_boxes(css(".figure"))
   expect boxes.size == 12 and boxes.all(box => box.height >= 11.0)
-  for other in [".coat .name", ".coat .gauge", ".coat svg", ".ticket", ".offer", ".rail"] {
+  for other in [
+    ".coat .name", ".coat .gauge", ".coat svg > *", ".mark", ".ticket", ".offer", ".rail",
+  ] {
     expect are_apart(tab, ".figure", other)
   }
 
   expect not tab.overflows_horizontally(css("html"))
+}
+
+test "a held coat stays off its own name and figure as it sways" {
+  set_time_limit(120s)
+  tab = open_with_favor(pins: ["Borduk", "Elsmark", "Arvenia", "Hesper", "Calmora"])
+  tab.resize(each(340, 1280), 800)
+  tap(tab, "Borduk")
+  for _ in 0..4 {
+    wait(300ms)
+    expect are_apart(tab, ".held :is(.swing, .ticket, .mark)", ".held .name, .figure")
+  }
 }
