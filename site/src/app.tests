@@ -6,11 +6,11 @@ with test_tabs
 test "a second tap pins a ribbon, and the sides take turns" {
   tab = open_hall()
   tab.click(coat("Lirrin"))
-  expect on_peg(tab, 5) == "Lirrin, 1 vote, undecided"
+  expect on_peg(tab, 5) == "Lirrin, 1 vote, leverage 7%, undecided"
   tab.click(coat("Lirrin"))
   pin(tab, ["Arvenia"])
-  expect on_peg(tab, 5) == "Lirrin, 1 vote, gold"
-  expect on_peg(tab, 0) == "Arvenia, 19 votes, rose"
+  expect on_peg(tab, 5) == "Lirrin, 1 vote, leverage 7%, gold"
+  expect on_peg(tab, 0) == "Arvenia, 19 votes, leverage 9%, rose"
   expect tab.texts(css(".coat:has(.ribbon.side-gold) .name")) == ["Lirrin"]
   expect tab.texts(css(".coat:has(.ribbon.side-rose) .ticket")) == ["19"]
 }
@@ -21,8 +21,8 @@ test "a held coat offers a swap with just its neighbors, and takes its ribbon al
   tab.click(coat("Arvenia"))
   expect tab.texts(css(".offer")) == ["Swap", "Swap"]
   tab.click(coat("Kestany"))
-  expect on_peg(tab, 0) == "Kestany, 2 votes, undecided"
-  expect on_peg(tab, 4) == "Arvenia, 19 votes, gold"
+  expect on_peg(tab, 0) == "Kestany, 2 votes, leverage 1%, undecided"
+  expect on_peg(tab, 4) == "Arvenia, 19 votes, leverage 14%, gold"
   expect tab.texts(css(".just-moved .name")) == ["Arvenia", "Kestany"]
 }
 
@@ -30,11 +30,11 @@ test "a swap can't be reversed at once, but can a move later" {
   tab = open_hall()
   swap(tab, "Arvenia", "Galdor")
   swap(tab, "Galdor", "Arvenia")
-  expect on_peg(tab, 0) == "Galdor, 6 votes, undecided"
+  expect on_peg(tab, 0) == "Galdor, 6 votes, leverage 3%, undecided"
   expect tab.texts(css(".offer")) == ["Pin", "Not yet", "Swap"]
   pin(tab, ["Drevia"])
   swap(tab, "Galdor", "Arvenia")
-  expect on_peg(tab, 0) == "Arvenia, 19 votes, undecided"
+  expect on_peg(tab, 0) == "Arvenia, 19 votes, leverage 9%, undecided"
 }
 
 test "a change of mind makes no move" {
@@ -49,8 +49,8 @@ test "a change of mind makes no move" {
 test "nobody can pin over a ribbon" {
   tab = open_hall()
   pin(tab, ["Lirrin", "Lirrin", "Hesper"])
-  expect on_peg(tab, 5) == "Lirrin, 1 vote, gold"
-  expect on_peg(tab, 6) == "Hesper, 5 votes, rose"
+  expect on_peg(tab, 5) == "Lirrin, 1 vote, leverage 7%, gold"
+  expect on_peg(tab, 6) == "Hesper, 5 votes, leverage 10%, rose"
 }
 
 test "a side's color joins its neighboring coats and no others" {
@@ -118,7 +118,8 @@ test "the rules can be read in the middle of a game" {
   tab.click("How to play")
   expect tab.is_visible("Votes aren't power") and tab.is_visible("Call in the favor")
   tab.click("To the cloakroom")
-  expect not tab.is_visible("Votes aren't power") and on_peg(tab, 5) == "Lirrin, 1 vote, gold"
+  expect not tab.is_visible("Votes aren't power")
+    and on_peg(tab, 5) == "Lirrin, 1 vote, leverage 7%, gold"
 }
 
 test "the page fits a phone, where a finger can pin" {
@@ -128,7 +129,7 @@ test "the page fits a phone, where a finger can pin" {
   tab.visit("/")
   tab.tap(coat("Lirrin"))
   tab.tap(coat("Lirrin"))
-  expect on_peg(tab, 5) == "Lirrin, 1 vote, gold"
+  expect on_peg(tab, 5) == "Lirrin, 1 vote, leverage 7%, gold"
   expect not tab.overflows_horizontally(css("html"))
 }
 

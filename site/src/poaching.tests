@@ -50,7 +50,7 @@ test "a poach without the favor is refused, costs no move and lets go of the coa
   expect prompt(tab) == "Gold to move. You can't poach while the other side holds the favor."
   expect tab.texts(css(".bell")) == ["28 moves left"]
   pin(tab, ["Hesper"])
-  expect on_peg(tab, 6) == "Hesper, 5 votes, gold, open to a poach"
+  expect on_peg(tab, 6) == "Hesper, 5 votes, leverage 10%, gold, open to a poach"
 }
 
 test "equal pressure is refused, and a little more is enough" {
@@ -76,7 +76,8 @@ test "a poached coat is refused on its new peg, and another can still be poached
   poach(tab, "Calmora")
   pin(tab, ["Drevia", "Fenwald", "Hesper"])
   swap(tab, "Calmora", "Drevia")
-  expect on_peg(tab, 11) == "Calmora, 14 votes, rose, poached" and open_coats(tab) == ["Borduk"]
+  expect on_peg(tab, 11) == "Calmora, 14 votes, leverage 10%, rose, poached"
+    and open_coats(tab) == ["Borduk"]
   tap(tab, "Calmora")
   expect prompt(tab).contains("Pressure 798 against leverage 432. It can't be poached twice.")
   tap(tab, "Calmora")
@@ -93,7 +94,7 @@ test "the coats that the holder could poach are marked, on either side's turn" {
   for name in ["Hesper", "Calmora"] {
     pin(tab, [name])
     expect open_coats(tab) == ["Borduk"]
-      and on_peg(tab, 3) == "Borduk, 18 votes, gold, open to a poach"
+      and on_peg(tab, 3) == "Borduk, 18 votes, leverage 15%, gold, open to a poach"
   }
 
   tap(tab, "Borduk")
@@ -133,14 +134,16 @@ test "every rival wins by a poach, which the chart marks and the replay takes ba
   expect tab.name_of(css(".entry[aria-label^=Borduk]")).ends_with("It was poached.")
   expect favor_holder(tab) == "You" and open_coats(tab).is_empty()
   tab.type("Replay", "9")
-  expect on_peg(tab, 3) == "Borduk, 18 votes, gold, open to a poach" and favor_holder(tab) == rival
+  expect on_peg(tab, 3) == "Borduk, 18 votes, leverage 15%, gold, open to a poach"
+    and favor_holder(tab) == rival
   expect tab.count(css(".entry .poached")) == 0 and tab.is_visible("Poached")
 }
 
 test "a saved game can't have the rival pass up a winning poach" {
   tab = open_game(first_visit, moves: borduk_in_peril + [Move.pin(9), Move.pin(4)])
   wait(1s)
-  expect poached_coats(tab) == ["Borduk"] and on_peg(tab, 4) == "Kestany, 2 votes, undecided"
+  expect poached_coats(tab) == ["Borduk"]
+    and on_peg(tab, 4) == "Kestany, 2 votes, leverage 5%, undecided"
 }
 
 test "a hint names a winning poach, and one tap makes it" {

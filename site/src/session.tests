@@ -21,7 +21,7 @@ test "the rival completes a majority that's left open" {
   tab = open_game(first_visit, moves: [:pin(8), :pin(0), :pin(9), :pin(2), :pin(10), :pin(3)])
   pin(tab, ["Drevia"])
   wait(1s)
-  expect on_peg(tab, 1) == "Galdor, 6 votes, rose"
+  expect on_peg(tab, 1) == "Galdor, 6 votes, leverage 9%, rose"
   expect tab.is_disabled(coat("Hesper"))
 }
 
@@ -31,7 +31,7 @@ test "a reload keeps the game, and the bar on reversing its last swap" {
   swap(tab, "Arvenia", "Galdor")
   tab.reload()
   swap(tab, "Arvenia", "Galdor")
-  expect on_peg(tab, 1) == "Arvenia, 19 votes, gold"
+  expect on_peg(tab, 1) == "Arvenia, 19 votes, leverage 15%, gold"
 }
 
 test "a reload while the rival is thinking doesn't cost them their move" {
@@ -52,7 +52,7 @@ test "a save that can't be read gives a fresh game" {
   tab.store(:local, "game", "mothballs")
   tab.store(:tab, "tab-game", each(none, some("mothballs")))
   tab.reload()
-  expect on_peg(tab, 5) == "Lirrin, 1 vote, undecided"
+  expect on_peg(tab, 5) == "Lirrin, 1 vote, leverage 7%, undecided"
 }
 
 test "a tab whose own save is missing or can't be read resumes the latest game" {
@@ -60,7 +60,7 @@ test "a tab whose own save is missing or can't be read resumes the latest game" 
   pin(tab, ["Lirrin"])
   tab.store(:tab, "tab-game", each(none, some("mothballs")))
   tab.reload()
-  expect on_peg(tab, 5) == "Lirrin, 1 vote, gold"
+  expect on_peg(tab, 5) == "Lirrin, 1 vote, leverage 7%, gold"
 }
 
 test "two tabs whose rivals think at the same time each keep their own game" {
@@ -84,7 +84,7 @@ test "Undo takes back a move together with the rival's reply" {
   tab.click("Undo")
   wait(5s)
   expect tab.texts(css(".bell")) == ["28 moves left"]
-  expect on_peg(tab, 9) == "Ixmoor, 3 votes, undecided"
+  expect on_peg(tab, 9) == "Ixmoor, 3 votes, leverage 4%, undecided"
 }
 
 test "Undo while the rival is thinking calls off their reply" {
@@ -126,7 +126,7 @@ test "following a hint to swap an undecided coat doesn't pin it by accident" {
     == "Rose to move. Careful: the other side is one move from a majority. "
       + "The attendant whispers: swap Lirrin with Arvenia."
   swap(tab, "Lirrin", "Arvenia")
-  expect on_peg(tab, 5) == "Lirrin, 1 vote, undecided"
+  expect on_peg(tab, 5) == "Lirrin, 1 vote, leverage 8%, undecided"
 }
 
 test "taps and Escape neither move for a thinking rival nor hold them up" {
@@ -225,6 +225,6 @@ test "a saved game can't have the rival pass up a majority" {
     :pin(8), :pin(0), :pin(9), :pin(2), :pin(10), :pin(3), :pin(11), :pin(4),
   ])
   wait(1s)
-  expect on_peg(tab, 1) == "Galdor, 6 votes, rose"
-  expect on_peg(tab, 4) == "Kestany, 2 votes, undecided"
+  expect on_peg(tab, 1) == "Galdor, 6 votes, leverage 9%, rose"
+  expect on_peg(tab, 4) == "Kestany, 2 votes, leverage 5%, undecided"
 }

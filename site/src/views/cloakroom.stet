@@ -4,7 +4,6 @@ import icons { Icon }
 import page
 import extra/sortable/dragging { Point }
 import ../rules/group { Peg, all_pegs, has }
-import ../rules/rack { Coat }
 import ../rules/standing { Standing, linchpin, percent }
 import ../session
 import ../words
@@ -71,8 +70,8 @@ pub view Cloakroom() {
       <HangingCoat entry={entry} pull={if @grabbed == entry.peg { @pull } else { none }}/>
     }
     if rack.winner() is some(side) { <Confetti side={side}/> }
-    for peg in all_pegs {
-      <PegButton peg={peg} coat={rack.coats[peg]} on.pointerdown={grab(peg, event)}/>
+    for entry in session.standings.sorted_by(it => it.peg) key entry.peg {
+      <PegButton entry={entry} on.pointerdown={grab(entry.peg, event)}/>
     }
   </div>
 }
@@ -121,14 +120,16 @@ view HangingCoat(entry: Standing, pull: Point?) {
   </div>
 }
 
-view PegButton(peg: Peg, coat: Coat, ...button) {
+view PegButton(entry: Standing, ...button) {
+  (peg, coat) = (entry.peg, entry.coat)
   point = center(session.shown.rack.room, peg)
+  weight = "{words.votes(coat.votes)}, leverage {entry.figure}%"
   marked = if mark_on(peg) is some(mark) { ", {mark.label}" } else { "" }
 
   <button
     id="peg-{peg}"
     class="cell peg plain"
-    aria-label="{coat.delegation.title}, {words.votes(coat.votes)}, {coat.loyalty()}{marked}"
+    aria-label="{coat.delegation.title}, {weight}, {coat.loyalty()}{marked}"
     aria-pressed={session.held == peg}
     aria-disabled={not session.can_move}
     style.left="{point.percent_across()}%"

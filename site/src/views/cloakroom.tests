@@ -10,7 +10,7 @@ test "dragging a coat onto a neighbor swaps them, and each picture ends up on it
   tab = open_hall()
   tab.drag(coat("Lirrin"), coat("Hesper"))
   wait(1s)
-  expect on_peg(tab, 6) == "Lirrin, 1 vote, undecided"
+  expect on_peg(tab, 6) == "Lirrin, 1 vote, leverage 7%, undecided"
   expect prompt(tab) == "Rose to move. Pick a coat, to pin it or swap it."
   pictures = tab.bounding_boxes(css(".coat"))
   expect pictures[Int(Delegation.lirrin)] == tab.bounding_box(css("#peg-6"))
@@ -47,7 +47,7 @@ test "the keyboard can pin and swap" {
   tab = open_hall()
   tab.focus(coat("Arvenia"))
   for key in ["enter", "enter", "enter", "tab", "enter"] { tab.press(key) }
-  expect on_peg(tab, 1) == "Arvenia, 19 votes, gold"
+  expect on_peg(tab, 1) == "Arvenia, 19 votes, leverage 15%, gold"
 }
 
 test "a finger that rests on a coat can drag it, and the swap is saved" {
@@ -59,7 +59,7 @@ test "a finger that rests on a coat can drag it, and the swap is saved" {
   tab.finger_up()
   expect prompt(tab) == "Rose to move. Pick a coat, to pin it or swap it."
   tab.reload()
-  expect on_peg(tab, 6) == "Lirrin, 1 vote, undecided"
+  expect on_peg(tab, 6) == "Lirrin, 1 vote, leverage 7%, undecided"
 }
 
 test "a drag that outlasts a person's turn doesn't move for the rival" {
@@ -81,7 +81,7 @@ test "a drag never swaps a coat that wasn't dragged" {
   tab.point_at(coat("Hesper"), 40.0, 40.0)
   tab.press_in(coat("Drevia"), "enter")
   tab.pointer_up()
-  expect on_peg(tab, 11) == "Drevia, 13 votes, undecided"
+  expect on_peg(tab, 11) == "Drevia, 13 votes, leverage 10%, undecided"
   expect prompt(tab) == nothing_has_happened
 }
 
@@ -92,7 +92,7 @@ test "a second tap pins, though the finger lingers" {
   tab.finger_down(coat("Lirrin"), 40.0, 40.0)
   wait(350ms)
   tab.finger_up()
-  expect on_peg(tab, 5) == "Lirrin, 1 vote, gold"
+  expect on_peg(tab, 5) == "Lirrin, 1 vote, leverage 7%, gold"
 }
 
 type Press = brisk | lingering | unsteady

@@ -51,7 +51,8 @@ test "the replay takes the board and the chart back, but no move can be made the
   tab = finished_game()
   tab.type("Replay", "1")
   expect prompt(tab) == "Move 1 of 9. Gold pinned Borduk."
-  expect on_peg(tab, 5) == "Lirrin, 1 vote, undecided" and tab.is_disabled(coat("Lirrin"))
+  expect on_peg(tab, 5) == "Lirrin, 1 vote, leverage 7%, undecided"
+    and tab.is_disabled(coat("Lirrin"))
   expect tab.texts(css("text.leverage")).last() == "6.9%"
 }
 

@@ -1,6 +1,6 @@
 // The figures for the hall are the owner's. A separate program worked out those for the puzzles.
 import test_tabs { BrowserTab, css, wait }
-import ../playing { figures, open_game, open_hall, open_with_favor, pin, prompt, swap, tap }
+import ../playing { figures, on_peg, open_game, open_hall, open_with_favor, pin, prompt, swap, tap }
 import ../rules/sitting { for_puzzle }
 
 with test_tabs
@@ -29,6 +29,16 @@ test "the figures outlast the game, and follow the replay" {
   expect figures(tab) == "1% 6% 12% 14% 14% 8% 11% 10% 3% 5% 6% 10%"
   tab.type("Replay", "0")
   expect figures(tab) == at_the_start
+}
+
+test "a screen reader hears each coat's figure, apart from its votes" {
+  tab = open_with_favor()
+  expect on_peg(tab, 4) == "Kestany, 2 votes, leverage 5%, undecided"
+  swap(tab, "Kestany", "Fenwald")
+  expect on_peg(tab, 8) == "Kestany, 2 votes, leverage 1%, undecided"
+  for peg, figure in figures(tab).split(' ').list() {
+    expect on_peg(tab, peg).contains(", leverage {figure}, ")
+  }
 }
 
 test "a puzzle has figures, with the favor or without" {

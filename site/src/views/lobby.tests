@@ -34,7 +34,7 @@ test "leaving the lobby leaves the game alone" {
   tab.click("New summit")
   choose(tab, "The Night Ferry Talks")
   tab.click("Cancel")
-  expect on_peg(tab, 5) == "Lirrin, 1 vote, gold"
+  expect on_peg(tab, 5) == "Lirrin, 1 vote, leverage 7%, gold"
 }
 
 test "a rival who was thinking doesn't move in the next summit" {
@@ -184,7 +184,7 @@ test "an old game and an old win come back as classic, and a solved puzzle as so
   tab.store(:local, "honors", old_honors)
   tab.visit("/")
   poach(tab, "Calmora")
-  expect favor_holder(tab) == "" and on_peg(tab, 7) == "Calmora, 14 votes, gold"
+  expect favor_holder(tab) == "" and on_peg(tab, 7) == "Calmora, 14 votes, leverage 10%, gold"
   expect prompt(tab) == "Rose to move. Pick a coat, to pin it or swap it."
   tab.click("New summit")
   expect tab.is_checked(favor_switch) and tab.count(css(".honor")) == 0
