@@ -1,7 +1,7 @@
-// The figures here are the owner's, from the ticket that asked for the favor.
+// The figures here are the owner's, or were worked out by a separate program.
 import test_tabs { BrowserTab, css, wait }
 import ./playing {
-  coat, favor_holder, on_peg, open_game, open_with_favor, pin, poach, prompt, swap, tap,
+  coat, favor_holder, figures, on_peg, open_game, open_with_favor, pin, poach, prompt, swap, tap,
 }
 import ./rules/position { Move }
 import ./rules/rival { Rival }
@@ -18,11 +18,12 @@ test "the holder's first tap shows the pressure, and a second poaches" {
   tab = open_with_favor(pins: ["Calmora", "Borduk", "Arvenia"])
   tab.click(coat("Calmora"))
   expect prompt(tab)
-    == "Rose to move. Pressure 609 against leverage 421. "
+    == "Rose to move. Pressure 15% against leverage 10%. "
       + "Tap Calmora again to poach it, or a neighbor to swap."
   expect tab.texts(css(".offer")) == ["Swap", "Swap", "Poach", "Swap"]
   tab.click(coat("Calmora"))
   expect tab.texts(css(".score b")) == ["19", "32"] and tab.texts(css(".bell")) == ["26 moves left"]
+  expect figures(tab) == "9% 9% 13% 15% 5% 7% 10% 10% 3% 4% 5% 10%"
   tab.click("Minutes")
   expect tab.texts(css(".minutes li")).last() == "Rose poached Calmora, and handed over the favor."
 }
@@ -53,20 +54,57 @@ test "a poach without the favor is refused, costs no move and lets go of the coa
   expect on_peg(tab, 6) == "Hesper, 5 votes, leverage 10%, gold, open to a poach"
 }
 
+test "too little pressure is told at the first tap, and refused in the same figures" {
+  tab = open_with_favor(pins: ["Borduk", "Hesper", "Arvenia"])
+  told = "Rose to move. Pressure 10% against leverage 15%."
+  tap(tab, "Borduk")
+  expect prompt(tab) == "{told} That's too little to poach. Tap a neighbor to swap it with Borduk."
+  tap(tab, "Borduk")
+  expect prompt(tab) == "{told} A poach needs more pressure than leverage."
+  expect tab.texts(css(".bell")) == ["27 moves left"]
+}
+
+test "figures that round in the poacher's favor don't make a poach, and the page says why" {
+  tab = open_with_favor(pins: ["Borduk", "Galdor", "Fenwald", "Elsmark"])
+  swap(tab, "Borduk", "Elsmark")
+  told =
+    "Rose to move. Pressure 19% against leverage 18%. The exact counts decide: 766 against 770."
+  tap(tab, "Borduk")
+  expect prompt(tab) == "{told} That's too little to poach. Tap a neighbor to swap it with Borduk."
+  expect not tab.texts(css(".offer")).has("Poach") and open_coats(tab).is_empty()
+  tap(tab, "Borduk")
+  expect prompt(tab) == "{told} A poach needs more pressure than leverage."
+  expect tab.texts(css(".bell")) == ["25 moves left"]
+}
+
+test "figures that round against the poacher don't stop a poach, or lose one that was saved" {
+  tab = open_with_favor(pins: ["Hesper", "Calmora", "Fenwald"])
+  tap(tab, "Hesper")
+  expect prompt(tab)
+    == "Rose to move. Pressure 10% against leverage 10%. The exact counts decide: 421 against 399. "
+      + "Tap Hesper again to poach it, or a neighbor to swap."
+  expect tab.texts(css(".offer")).has("Poach")
+  tap(tab, "Hesper")
+  pin(tab, ["Ixmoor"])
+  tab.reload()
+  expect poached_coats(tab) == ["Hesper"] and tab.texts(css(".bell")) == ["25 moves left"]
+}
+
 test "equal pressure is refused, and a little more is enough" {
   tab = open_with_favor(pins: ["Calmora", "Drevia"])
   swap(tab, "Kestany", "Fenwald")
   tap(tab, "Calmora")
   expect prompt(tab)
-    == "Rose to move. Pressure 414 against leverage 414. "
+    == "Rose to move. Pressure 10% against leverage 10%. "
       + "That's too little to poach. Tap a neighbor to swap it with Calmora."
   tap(tab, "Calmora")
   expect prompt(tab)
-    == "Rose to move. Pressure 414 against leverage 414. A poach needs more pressure than leverage."
+    == "Rose to move. Pressure 10% against leverage 10%. A poach needs more pressure than leverage."
   tab.click("Undo")
   swap(tab, "Arvenia", "Kestany")
   tap(tab, "Calmora")
-  expect prompt(tab).contains("Pressure 426 against leverage 412.")
+  expect prompt(tab)
+    .contains("Pressure 10% against leverage 10%. The exact counts decide: 426 against 412.")
   tap(tab, "Calmora")
   expect tab.texts(css(".score b")) == ["0", "27"]
 }
@@ -79,11 +117,11 @@ test "a poached coat is refused on its new peg, and another can still be poached
   expect on_peg(tab, 11) == "Calmora, 14 votes, leverage 10%, rose, poached"
     and open_coats(tab) == ["Borduk"]
   tap(tab, "Calmora")
-  expect prompt(tab).contains("Pressure 798 against leverage 432. It can't be poached twice.")
+  expect prompt(tab).contains("Pressure 20% against leverage 10%. It can't be poached twice.")
   tap(tab, "Calmora")
   expect prompt(tab) == "Gold to move. That coat has been poached, and can never be poached again."
   tap(tab, "Borduk")
-  expect prompt(tab).contains("Pressure 798 against leverage 606.")
+  expect prompt(tab).contains("Pressure 20% against leverage 15%. Tap Borduk again to poach")
   tap(tab, "Borduk")
   expect tab.texts(css(".score b")) == ["36", "14"]
 }
@@ -98,11 +136,12 @@ test "the coats that the holder could poach are marked, on either side's turn" {
   }
 
   tap(tab, "Borduk")
-  expect prompt(tab).contains("Pressure 922 against leverage 609.")
+  expect prompt(tab).contains("Pressure 23% against leverage 15%. Tap Borduk again to poach")
   tap(tab, "Borduk")
   expect open_coats(tab) == ["Hesper"] and poached_coats(tab) == ["Borduk"]
   tap(tab, "Hesper")
-  expect prompt(tab).contains("Pressure 421 against leverage 399.")
+  expect prompt(tab)
+    .contains("Pressure 10% against leverage 10%. The exact counts decide: 421 against 399.")
   tap(tab, "Hesper")
   expect poached_coats(tab) == ["Borduk", "Hesper"] and favor_holder(tab) == "Rose"
 }

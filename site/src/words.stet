@@ -1,7 +1,6 @@
 // What the page says about a game in progress.
 import ./rules/group { Peg, everyone }
 import ./rules/position { Move, Position, Refusal }
-import ./rules/pressure { Contest }
 import ./rules/rack { Coat, Rack, Side }
 import ./rules/rival { Rival }
 import ./rules/sitting { Sitting }
@@ -78,7 +77,7 @@ pub fn options_for(position: Position, peg: Peg) -> Text {
     "That's too little to poach. {only_swap}"
   }
 
-  "{figures(position.contest(peg))} {options}"
+  "{figures(position, peg)} {options}"
 }
 
 pub fn advice(rack: Rack, move: Move) -> Text {
@@ -89,7 +88,7 @@ pub fn advice(rack: Rack, move: Move) -> Text {
   }
 }
 
-pub fn excuse(refusal: Refusal) -> Text {
+pub fn excuse(position: Position, refusal: Refusal) -> Text {
   match refusal {
     :game_over => "The vote has been taken."
     :already_pinned => "That coat already wears a ribbon."
@@ -98,12 +97,21 @@ pub fn excuse(refusal: Refusal) -> Text {
     :no_favor => "You can't poach while the other side holds the favor."
     :not_theirs => "Only a coat that wears the other ribbon can be poached."
     :already_poached => "That coat has been poached, and can never be poached again."
-    :too_little_pressure(contest) => "{figures(contest)} A poach needs more pressure than leverage."
+    :too_little_pressure(peg) =>
+      "{figures(position, peg)} A poach needs more pressure than leverage."
   }
 }
 
-fn figures(contest: Contest) -> Text {
-  "Pressure {contest.pressure.with_commas()} against leverage {contest.leverage.with_commas()}."
+// The exact counts decide a poach, so they're added wherever the rounded figures would mislead.
+fn figures(position: Position, peg: Peg) -> Text {
+  (printed, exact) = (position.printed_contest(peg), position.contest(peg))
+  rounded = "Pressure {printed.pressure}% against leverage {printed.leverage}%."
+  if printed.gives_way() == exact.gives_way() or position.rack.coats[peg].is_poached {
+    return rounded
+  }
+
+  "{rounded} The exact counts decide: "
+    + "{exact.pressure.with_commas()} against {exact.leverage.with_commas()}."
 }
 
 // The line in the minutes for the move that led to this position.

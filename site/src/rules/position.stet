@@ -15,7 +15,7 @@ pub type Refusal =
   | no_favor
   | not_theirs
   | already_poached
-  | too_little_pressure(Contest)
+  | too_little_pressure(Peg)
 
 pub fn Move.touches(self, peg: Peg) -> Bool {
   match self {
@@ -67,10 +67,7 @@ pub fn Position.refusal(self, move: Move) -> Refusal? {
     :poach(_) if @favor != @turn => :no_favor
     :poach(peg) if @rack.coats[peg].ribbon != @turn.other() => :not_theirs
     :poach(peg) if @rack.coats[peg].is_poached => :already_poached
-    :poach(peg) => {
-      contest = @contest(peg)
-      if contest.gives_way() { none } else { :too_little_pressure(contest) }
-    }
+    :poach(peg) if not @contest(peg).gives_way() => :too_little_pressure(peg)
     else => none
   }
 }
@@ -85,6 +82,11 @@ pub fn Position.contest(self, peg: Peg) -> Contest {
   claim result.pressure == @pressure_on(peg, @turn) and result.leverage == @leverage_of(peg)
 
   weigh(@rack, leverage.in_cloakroom(@rack), @turn, peg)
+}
+
+// The same contest in the board's figures. They're rounded, so they never decide a poach.
+pub fn Position.printed_contest(self, peg: Peg) -> Contest {
+  weigh(@rack, leverage.figures(leverage.in_cloakroom(@rack)), @turn, peg)
 }
 
 pub spec fn Position.leverage_of(self, peg: Peg) -> Int { leverage.in_cloakroom(@rack)[peg] }

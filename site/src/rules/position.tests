@@ -74,8 +74,8 @@ test "a poach needs the favor, and a coat of the other ribbon" {
 
 test "a far-off swap changes the pressure, which has to be strictly greater" {
   tied = play(after_pins([calmora, drevia]), :swap(kestany, fenwald))
-  expect tied.refusal(:poach(calmora))
-    == Refusal.too_little_pressure(Contest { pressure: 414, leverage: 414 })
+  expect tied.contest(calmora) == Contest { pressure: 414, leverage: 414 }
+  expect tied.refusal(:poach(calmora)) == Refusal.too_little_pressure(calmora)
   tipped = play(after_pins([calmora, drevia]), :swap(arvenia, kestany))
   expect tipped.contest(calmora) == Contest { pressure: 426, leverage: 412 }
   expect tipped.allows(:poach(calmora))

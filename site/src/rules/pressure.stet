@@ -22,7 +22,7 @@ pub spec fn summed_leverage(rack: Rack, tips: [Int], poacher: Side, target: Peg)
   )
 }
 
-// `tips` has each peg's leverage, so that one count can serve for all the coats.
+// `tips` has each peg's leverage, or its figure, so that one count can serve for all the coats.
 pub fn weigh(rack: Rack, tips: [Int], poacher: Side, target: Peg) -> Contest {
   proved require tips.size == peg_count and every count in tips { 0 <= count <= group_count }
   claim result.pressure == summed_leverage(rack, tips, poacher, target)

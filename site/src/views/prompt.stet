@@ -17,7 +17,7 @@ pub view Prompt() {
   }
 
   live detail: Text? = match session.refusal {
-    some(refusal) => words.excuse(refusal)
+    some(refusal) => words.excuse(session.shown, refusal)
     none if session.hint is some(move) => words.advice(session.shown.rack, move)
     none if session.held is some(peg) => words.options_for(session.shown, peg)
     none if @warning is not none => none
