@@ -36,6 +36,11 @@ pub view Briefing(on.close) {
       "majority only once it joins. That's its leverage, which is the green bar under its name. "
       "One vote that hangs between two giants can matter more than ten in a corner."
     </p>
+    <p>
+      "The green figure beside the bar is its share of all twelve coats' leverage, to the nearest "
+      "percent, so the twelve needn't add up to 100. Compare it with the number on the coat's "
+      "ticket, which is its share of the 100 votes."
+    </p>
     <h3>"Call in the favor"</h3>
     <p>
       "There's one favor, and whoever moves second starts with it. Its holder may poach a coat of "
@@ -43,8 +48,13 @@ pub view Briefing(on.close) {
       "does the favor."
     </p>
     <p>
-      "Add up the leverage of your coats that neighbor it. That's the pressure, and it must be "
-      "greater than the coat's own leverage. A poached coat can never be poached again."
+      "Add up the green figures on your coats that neighbor it. That's the pressure, and it must "
+      "be greater than the coat's own leverage: 13% and 10% make 23%, which beats 15%. A poached "
+      "coat can never be poached again."
+    </p>
+    <p>
+      "The figures are rounded, so in a close call the table's exact counts decide. Your first tap "
+      "always tells you whether there's enough."
     </p>
     <div class="picture"><MarkKey/></div>
     <p>"For a classic game, where ribbons are for good, switch the favor off under New summit."</p>

@@ -46,6 +46,18 @@ test "a puzzle has figures, with the favor or without" {
   expect figures(open_game(for_puzzle(:long_arm))) == "2% 4% 8% 5% 8% 20% 3% 11% 6% 7% 21% 5%"
 }
 
+test "How to play explains the figures, how to add them up, and what settles a close call" {
+  tab = open_hall()
+  tab.click("How to play")
+  for words in [
+    "share of all twelve coats' leverage",
+    "13% and 10% make 23%",
+    "exact counts decide",
+  ] {
+    expect tab.has_text(css("dialog"), words)
+  }
+}
+
 fn are_apart(tab: BrowserTab, first: Str, second: Str) -> Bool {
   others = tab.bounding_boxes(css(second))
   tab.bounding_boxes(css(first)).all(box => not others.any(other => box.overlaps(other)))
