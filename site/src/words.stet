@@ -64,6 +64,9 @@ pub fn challenge(turns: Int) -> Text {
 }
 
 pub fn options_for(position: Position, peg: Peg) -> Text {
+  // Whatever the figures say, it offers just the poaches that a second tap would make.
+  claim result.ends_with("poach it, or a neighbor to swap.") == position.allows(:poach(peg))
+
   coat = position.rack.coats[peg]
   name = coat.delegation.title
   if coat.ribbon is none { return "Tap {name} again to pin it, or a neighbor to swap." }

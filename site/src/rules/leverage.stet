@@ -37,8 +37,18 @@ pub fn in_cloakroom(rack: Rack) -> List<Int> {
   count_tips(winners)
 }
 
+// Whether the true percent is at most half a point below the figure, and under half a point above.
+pub spec fn is_rounded_share(figure: Int, part: Int, whole: Int) -> Bool {
+  (2 * figure - 1) * whole <= 200 * part < (2 * figure + 1) * whole
+}
+
 // The figures on the board: each count's share of them all, in whole percents.
 pub fn figures(tips: [Int]) -> List<Int> {
+  proved require every count in tips { count >= 0 }
+  claim result.size == tips.size
+  claim every at, figure in result { is_rounded_share(figure, tips[at], tips.sum()) }
+  claim every figure in result { 0 <= figure <= 100 }
+
   whole = tips.sum()
   tips.map(part => (200 * part + whole) / (2 * whole))
 }

@@ -86,6 +86,10 @@ pub fn Position.contest(self, peg: Peg) -> Contest {
 
 // The same contest in the board's figures. They're rounded, so they never decide a poach.
 pub fn Position.printed_contest(self, peg: Peg) -> Contest {
+  spec printed = leverage.figures(leverage.in_cloakroom(@rack))
+  claim result.pressure == summed_leverage(@rack, printed, @turn, peg)
+  claim result.leverage == printed[peg]
+
   weigh(@rack, leverage.figures(leverage.in_cloakroom(@rack)), @turn, peg)
 }
 
@@ -251,7 +255,12 @@ fn Position.swaps(self) -> List<Move> {
   }
 
   var found = List<Move>()
-  for (a, b) in @rack.room.pairs {
+  for done, (a, b) in @rack.room.pairs {
+    invariant every move in found { @allows(move) }
+    invariant every (c, d) in @rack.room.pairs[..done] {
+      if @allows(:swap(c, d)) { found.has(:swap(c, d)) }
+    }
+
     if @allows(:swap(a, b)) { found.push(:swap(a, b)) }
   }
 

@@ -3,8 +3,8 @@ import ./group { Group, Peg, all_pegs, everyone, has, only, peg_count, without }
 import ./leverage
 import ./rack { Coat, Rack, Side }
 
-// The shares are percents, each of which adds up to 100 over the dozen. `figure` is the share of the
-// leverage as the board prints it, which is rounded.
+// The shares are percents, each of which adds up to 100 over the dozen. `figure` is the share of
+// the leverage as the board prints it, which is rounded.
 pub data Standing {
   peg: Peg,
   coat: Coat,
@@ -21,6 +21,11 @@ pub fn rank_delegations(rack: Rack) -> List<Standing> {
   claim result.size == peg_count and result.all_distinct(entry => entry.peg)
   claim every entry in result {
     entry.coat == rack.coats[entry.peg] and entry.tips == leverage.in_cloakroom(rack)[entry.peg]
+  }
+
+  claim every entry in result {
+    entry.figure == leverage.figures(leverage.in_cloakroom(rack))[entry.peg]
+      and leverage.is_rounded_share(entry.figure, entry.tips, leverage.in_cloakroom(rack).sum())
   }
 
   claim every rank in 1..result.size { result[rank - 1].coat.votes >= result[rank].coat.votes }
