@@ -29,6 +29,12 @@ The page is written in Stet, whose pages are experimental. It has been tried onl
 - **The holder's first tap, and a poach that's refused for too little pressure, speak in these figures:** "Pressure 23% against leverage 15%." That pressure is the sum of the figures on the holder's neighboring coats.
 - **They're readable on a phone 340 pixels wide, and cover nothing.** A held coat hides neither its name nor its figure.
 
+Where the ticket was silent:
+
+- **A coat that has been poached gets no exact counts,** since no pressure could take it.
+- **To make room,** the green bars are shorter, and on a phone the coats are a little smaller.
+- **When a game is won, the figures stay bright** on the coats that are dimmed.
+
 ## The favor
 
 There is one favor, and whoever moves second starts with it. On their turn, its holder may poach a coat that wears the other ribbon. The coat takes the holder's ribbon, and the favor passes to the other player. That uses one move, and can win, even as the last before the bell.
@@ -63,7 +69,7 @@ Where the ticket was silent:
 
 ## The rules that it keeps
 
-These are proved, for any votes and any plan of a room that has two pairs of neighbors. The build refuses a plan with fewer. The claims are in site/src/rules, apart from three in app.stet.
+These are proved, for any votes and any plan of a room that has two pairs of neighbors. The build refuses a plan with fewer. The claims are in site/src/rules, apart from three in app.stet and one in words.stet.
 
 | Rule | Where |
 |-|-|
@@ -72,6 +78,9 @@ These are proved, for any votes and any plan of a room that has two pairs of nei
 | Every position has one coat for each of the twelve delegations, in any deal or puzzle. | summit, position |
 | Leverage is the exact number of coalitions that a delegation tips, by either measure. | leverage |
 | The list behind the table and the chart has every coat once, with its own leverage, in order of votes. The kingmaker is the smallest member that the bloc needed. | standing |
+| In the list that the board draws from, each coat's figure is its share of all the leverage, to the nearest percent, with halves going up. That takes it that some coat has leverage, as one does in all four rooms. | leverage, standing |
+| The pressure that's worked out in figures is the sum of those on the mover's neighboring coats, and it's set against the coat's own figure. | pressure, position |
+| The sentence for a held coat ends by offering a poach exactly when that poach is allowed. | words |
 | Whenever a pin, a swap or a poach would complete a rival's majority, the rival chooses such a move. It never chooses one that's against the rules. The same goes for a hint. | rival |
 | No game on the board has a move in which the rival passed up a majority, even if it was loaded from an edited save. | sitting, board |
 | Until the game is over, a rival or a hint always finds a move. A rival's search ends, and doesn't panic unless it runs out of memory or stack. | position, search, rival |
@@ -94,7 +103,7 @@ The proofs stop short of these, which are only tested:
 - **How well the Attaché and the Baroness play,** beyond taking a win, and that they weigh leverage, plan poaches and guard against them. Each is compared with a search of every line of play, in 400 positions with the favor and 400 without. Their classic moves are compared with four games from before there was a favor.
 - **The puzzles:** that each has just one solution, that only the last two have the favor and need a poach, and that the Baroness refutes every other first move. The tests try every line of play.
 - **The wiring:** that each control calls the right rule with the right peg, which presses count as drags, that a rival's pause begins on its turn and lasts under a second, that each change is written to storage and read back, that the lobby's switch reaches the game, that wins are recorded for each way of playing, and that old saves come back as classic.
-- **All that the page draws and says:** where the pegs, lines and colors are, the tally, the marks for the favor and for poaches, the warnings, the table, and the chart with its percents and its Banzhaf marks. Page tests compare the figures with ones that were worked out separately.
+- **All that the page draws and says:** where the pegs, lines and colors are, the tally, the figures on the coats and that they cover nothing, the rest of what's said of a poach, the marks for the favor and for poaches, the warnings, the table, and the chart with its percents and its Banzhaf marks. Page tests compare the figures with ones that were worked out separately. In random games in all four rooms, what the holder is told is compared with the figures and with what a second tap does.
 
 A saved game is checked as it's loaded, and stops short at a move that breaks a rule. That includes a rival's passing up a majority, but nothing checks that its other saved moves are the ones that it would have chosen. The proofs also trust Stet's own libraries, and its model of how a page runs.
 
