@@ -69,43 +69,45 @@ Where the ticket was silent:
 
 ## The rules that it keeps
 
-These are proved, for any votes and any plan of a room that has two pairs of neighbors. The build refuses a plan with fewer. The claims are in site/src/rules, apart from three in app.stet and one in words.stet.
+These rules are proved, for any votes and any room with at least two pairs of neighbors. The proofs cover what the game works out. That the page then shows it, in the right place and for the right position, is only tested.
+
+The claims are in site/src/rules, apart from three in app.stet and one in words.stet.
 
 | Rule | Where |
 |-|-|
 | A side has won exactly when some connected group of coats wears its ribbon and holds strictly more than half the votes. Both sides can't have won. | room, rack, position |
-| The list that the board draws its lines from has every pair of neighbors once, and no other pair. | room |
+| Each pair of neighbors gets one dotted line, and no other pair gets any. | room |
 | Every position has one coat for each of the twelve delegations, in any deal or puzzle. | summit, position |
-| Leverage is the exact number of coalitions that a delegation tips, by either measure. | leverage |
-| The list behind the table and the chart has every coat once, with its own leverage, in order of votes. The kingmaker is the smallest member that the bloc needed. | standing |
-| In the list that the board draws from, each coat's figure is its share of all the leverage, to the nearest percent, with halves going up. That takes it that some coat has leverage, as one does in all four rooms. | leverage, standing |
-| The pressure that's worked out in figures is the sum of those on the mover's neighboring coats, and it's set against the coat's own figure. | pressure, position |
-| The sentence for a held coat ends by offering a poach exactly when that poach is allowed. | words |
+| Leverage is the exact number of coalitions that a delegation tips, both as the coats hang and if all could talk. | leverage |
+| The table and the chart are given every coat once, with its own count of leverage. The kingmaker has the fewest votes of the coats that the winning bloc couldn't do without. | standing |
+| Each coat's figure is its share of all the leverage, to the nearest percent, with halves going up. The proof assumes that some coat has leverage, which is so in all four rooms. | leverage, standing |
+| Pressure in percent is the sum of the figures on the mover's neighboring coats, and it's set against the coat's own figure. The exact counts still decide the poach. | pressure, position |
+| The sentence that answers your first tap on a coat offers a poach exactly when that poach is allowed. A hint or a refused swap can replace that sentence while the coat is still held. | words |
 | Whenever a pin, a swap or a poach would complete a rival's majority, the rival chooses such a move. It never chooses one that's against the rules. The same goes for a hint. | rival |
 | No game on the board has a move in which the rival passed up a majority, even if it was loaded from an edited save. | sitting, board |
-| Until the game is over, a rival or a hint always finds a move. A rival's search ends, and doesn't panic unless it runs out of memory or stack. | position, search, rival |
+| Until the game is over, a rival or a hint always finds a move. A rival's search always ends, and can crash only by running out of memory or stack. | position, search, rival |
 | When the Intern can't win at once, they pin an undecided coat with the most leverage, if one is left. | rival |
-| Whatever the reply to a swap is, neither coat is back where it was. | position |
-| A pin marks one undecided coat, a swap exchanges two neighbors, no other coat changes, and the turn passes. While the game is open, no such move is refused but the reverse of the last swap. | position |
-| A poach is allowed exactly when the game is open, the mover holds the favor, and the coat wears the other ribbon, has never been poached and is under more pressure than its leverage. It changes that coat alone. The set of coats to mark as open to a poach follows the same rule. | pressure, position |
-| No move but a poach changes a coat's ribbon once it has one, and none changes a poached coat. | position |
+| Nobody can reverse a swap at once: after any reply, neither coat is back where it was. | position |
+| A pin marks one undecided coat, a swap exchanges two neighbors, no other coat changes, and the turn passes. Until the game is over, the only such move that's refused is swapping the same pair straight back. | position |
+| A poach is allowed exactly when the game isn't over, the mover holds the favor, and the coat wears the other ribbon, has never been poached and is under more pressure than its leverage. It changes that coat alone. Coats are marked as open to a poach by the same rule, on both sides' turns. | pressure, position |
+| Once a coat has a ribbon, only a poach can change it, and only once. | position |
 | In a summit with the favor, the second player starts with it. It always has one holder, and passes with each poach and no other move. A classic summit never has it. | sitting, position |
 | A summit starts with 30 moves, each move uses one, and it's a deadlock if nobody has won when they run out. | sitting, position |
-| Each position in a game follows from the one before by such a move, even in a game that's loaded from storage. A game's setup and its list of moves give back the same game. | game, sitting |
+| Every move in a game is legal, even in a game that's loaded from a save. A game's setup and its moves, which are what's saved, give back the same game in the same version of the page. | game, sitting |
 | A tap or a drag makes just the move that it points at, only on a person's turn, and that move leaves no coat held. A hint or the replay never changes the game. | board |
 | Undo goes back to just before a person's latest move, and makes no move of its own. | sitting, board |
-| A new game begins only after a yes, or after a check has found no unfinished summit in which a person has moved. | board, app |
-| A rival's reply is one move, which is the one that it chose. It comes only after the rival's pause. | board, app |
+| Before a new game, the page checks for an unfinished summit in which a person has moved, and goes on only if there's none or you agree. It looks only at this tab's game (see Limits). | board, app |
+| A rival replies with just the one move that it chose, and only after its pause. | board, app |
 
 The proofs stop short of these, which are only tested:
 
 - **Which pegs count as neighbors,** which all of the proofs take as given. All four rooms are compared with lists made by hand.
 - **How well the Attaché and the Baroness play,** beyond taking a win, and that they weigh leverage, plan poaches and guard against them. Each is compared with a search of every line of play, in 400 positions with the favor and 400 without. Their classic moves are compared with four games from before there was a favor.
-- **The puzzles:** that each has just one solution, that only the last two have the favor and need a poach, and that the Baroness refutes every other first move. The tests try every line of play.
-- **The wiring:** that each control calls the right rule with the right peg, which presses count as drags, that a rival's pause begins on its turn and lasts under a second, that each change is written to storage and read back, that the lobby's switch reaches the game, that wins are recorded for each way of playing, and that old saves come back as classic.
-- **All that the page draws and says:** where the pegs, lines and colors are, the tally, the figures on the coats and that they cover nothing, the rest of what's said of a poach, the marks for the favor and for poaches, the warnings, the table, and the chart with its percents and its Banzhaf marks. Page tests compare the figures with ones that were worked out separately. In random games in all four rooms, what the holder is told is compared with the figures and with what a second tap does.
+- **The puzzles:** that each has just one winning first move, that only the last two have the favor and need a poach, and that the Baroness refutes every other first move. The tests try every line of play.
+- **The wiring:** that each control calls the right rule with the right peg, which presses count as drags, that the check before a new game looks at the game on the board, that a rival's pause begins on its turn and lasts under a second, that each change is written to storage and read back, that the lobby's switch reaches the game, that wins are recorded for each way of playing, and that old saves come back as classic.
+- **All that the page draws and says:** where the pegs, lines and colors are, the tally, the figures on the coats and that they cover nothing, which sentence is shown and the numbers in it, the marks for the favor and for poaches, the warnings, the table, and the chart with its percents and its Banzhaf marks. Page tests compare the figures with ones that were worked out separately. In random games in all four rooms, what the holder is told is compared with the figures and with what a second tap does.
 
-A saved game is checked as it's loaded, and stops short at a move that breaks a rule. That includes a rival's passing up a majority, but nothing checks that its other saved moves are the ones that it would have chosen. The proofs also trust Stet's own libraries, and its model of how a page runs.
+A saved game is checked as it's loaded, and stops short at a move that breaks a rule or in which a rival passes up a majority. If a tab's save can't be read at all, the tab gets the game that changed last, or else the first visit's. The proofs also trust Stet's own libraries, and its model of how a page runs.
 
 ## The code
 
