@@ -18,19 +18,13 @@ The page is written in Stet, whose pages are experimental. It has been tried onl
     stet prove          # proves the claims
     stet release        # writes the site to site/dist
 
-## An open question
-
-**Should the rounded figures decide a poach?** The ticket that added them offers a poach when their sum is the greater, but the favor's rule goes by the exact counts, and in a close call the two can disagree. 10% against 10% can be 426 against 412, which is enough, and 19% against 18% can be 766 against 770, which isn't. The exact counts still decide, since otherwise a saved game could lose a poach that was legal, and every move after it. In just those cases the page adds the counts, and then says what a second tap will really do.
-
 ## The figures on the board
 
 - **Beside its green bar, each coat shows its share of all twelve coats' leverage,** to the nearest whole percent, with halves going up. The twelve needn't add up to 100.
 - **They're always for the position that's shown,** in every game and puzzle. A screen reader hears each with its coat's name and votes.
 - **The holder's first tap, and a poach that's refused for too little pressure, speak in these figures:** "Pressure 23% against leverage 15%." That pressure is the sum of the figures on the holder's neighboring coats.
-- **They're readable on a phone 340 pixels wide, and cover nothing.** A held coat hides neither its name nor its figure.
-
-Where the ticket was silent:
-
+- **The exact counts decide a poach, and the rounded figures never do.** In a close call the two can disagree: 10% against 10% can be 426 against 412, which is enough, and 19% against 18% can be 766 against 770, which isn't. In just those cases the page adds the counts, and then says what a second tap will really do.
+- **The figures are readable on a phone 340 pixels wide, and cover nothing.** A held coat hides neither its name nor its figure.
 - **A coat that has been poached gets no exact counts,** since no pressure could take it.
 - **To make room,** the green bars are shorter, and on a phone the coats are a little smaller.
 - **When a game is won, the figures stay bright** on the coats that are dimmed.
@@ -59,6 +53,8 @@ Where the ticket was silent:
 - **There's no list of games.** Closing a tab loses its game if another tab has saved since, and a puzzle replaces a summit, after asking.
 - **Saves don't outlast a crash.** A browser that's killed can lose its last minute of moves and wins. And if its storage is full, the page says so, but doesn't save that win again once there's room.
 - **A rival's other saved moves aren't checked.** An edited save can choose them, short of breaking a rule or passing up a majority.
+- **A hint may stall a slow phone.** With Chromium's processor slowed four times, hints with the favor, most of them five moves before the bell, took from 0.3 to 2.2 seconds each.
+- **High-contrast themes hide parts of the board.** In a light one, the dotted lines between neighbors are nearly invisible. In light and dark ones, the green bars and the tally's bar vanish, though their numbers stay.
 
 ## Where the brief was silent
 
