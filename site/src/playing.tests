@@ -6,13 +6,24 @@ import ./rules/sitting { Sitting, first_visit }
 import ./saving { SavedGame }
 
 pub fn open_game(sitting: Sitting, moves: List<Move> = []) -> BrowserTab {
+  visit_game(open_blank_tab(), sitting, moves)
+}
+
+pub fn open_phone(sitting: Sitting, width: Int = 390) -> BrowserTab {
   tab = open_blank_tab()
+  tab.add_touch_screen()
+  tab.resize(width, 800)
+  visit_game(tab, sitting, [])
+}
+
+fn visit_game(tab: BrowserTab, sitting: Sitting, moves: List<Move>) -> BrowserTab {
   tab.store(:local, "game", json.encode(SavedGame { sitting, moves }))
   tab.visit("/")
   tab
 }
 
 pub const classic = Sitting { ..first_visit, has_favor: false }
+pub const friends = Sitting { ..first_visit, rival: none }
 
 // Opens a classic game for two people, with the coats hanging like this:
 //   Arvenia 19    Galdor 6    Elsmark 9    Borduk 18
@@ -22,7 +33,7 @@ pub fn open_hall() -> BrowserTab { open_game(Sitting { ..classic, rival: none })
 
 // The same game with the favor, after these pins.
 pub fn open_with_favor(pins: [Text] = []) -> BrowserTab {
-  tab = open_game(Sitting { ..first_visit, rival: none })
+  tab = open_game(friends)
   pin(tab, pins)
   tab
 }
