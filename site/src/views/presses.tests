@@ -1,6 +1,6 @@
 // What a finger or a mouse does near the edges of a coat and its label.
 import test_tabs { BrowserTab, css, wait }
-import ../playing { friends, open_game, open_phone, pin, prompt, tap }
+import ../playing { friends, open_game, open_phone, pin, prompt, swap, tap }
 import ../rules/sitting { for_puzzle }
 import ./floor_plan { Point }
 
@@ -76,4 +76,57 @@ test "a mouse that slips along the top of Pin pins" {
   tap(tab, "Lirrin")
   press(tab, :mouse, [top_of_label(tab, "Lirrin", 10.0), top_of_label(tab, "Lirrin", 16.0)])
   expect minutes(tab) == ["Gold pinned Lirrin."]
+}
+
+// It's rose's turn. Calmora is open to a poach, and has just been swapped with Hesper, to its left.
+fn set_up_poach_after_swap(tab: BrowserTab) {
+  pin(tab, ["Calmora", "Borduk", "Arvenia", "Fenwald"])
+  swap(tab, "Calmora", "Hesper")
+  pin(tab, ["Ixmoor"])
+  swap(tab, "Calmora", "Hesper")
+}
+
+// Points just inside a label's outline, whose ends are round.
+fn around_label(tab: BrowserTab, name: Str) -> List<Point> {
+  box = tab.bounding_box(label_of(name))
+  (left, right, top, bottom) = (box.x, box.x + box.width, box.y, box.y + box.height)
+  radius = box.height / 2.0
+  [
+    Point { x: left + 1.5, y: top + radius },
+    Point { x: left + radius, y: top + 1.0 },
+    Point { x: right - radius, y: top + 1.0 },
+    Point { x: right - 1.5, y: top + radius },
+    Point { x: left + box.width / 2.0, y: bottom - 1.0 },
+  ]
+}
+
+test "a press anywhere on a label does what the label says, at any width" {
+  set_time_limit(240s)
+  tab = open_phone(friends, width: each(320, 1280))
+  manner = each(Manner.brisk_finger, :resting_finger, :mouse)
+  set_up_poach_after_swap(tab)
+  for (picked, pressed, label, made) in [
+    ("Hesper", "Hesper", "Pin", "Rose pinned Hesper."),
+    ("Calmora", "Calmora", "Poach", "Rose poached Calmora, and handed over the favor."),
+    ("Hesper", "Lirrin", "Swap", "Rose swapped Hesper and Lirrin."),
+    ("Calmora", "Hesper", "Not yet", ""),
+  ] {
+    for spot in 0..5 {
+      tap(tab, picked)
+      expect tab.texts(label_of(pressed)) == [label]
+
+      // A quick finger that slid would scroll. The others slide a third of the way round the label.
+      points = around_label(tab, pressed)
+      slide = if manner == :brisk_finger { 0 } else { 1 }
+      press(tab, manner, [points[spot], points[(spot + slide) % 5]])
+      expect minutes(tab)[7..].join(" ") == made
+      if made.is_empty() {
+        expect prompt(tab).ends_with("can't go straight back.") and held(tab) == picked
+        tab.press("escape")
+      } else {
+        expect held(tab) == ""
+        tab.press_in("Undo", "enter")
+      }
+    }
+  }
 }
