@@ -131,3 +131,10 @@
 .offer.pin { background: var(--ribbon) }
 .offer.hinted { background: var(--leverage) }
 .offer.barred { background: var(--night); color: var(--haze) }
+
+/* A label is narrower than its button, or a press on its end would go to the next coat. */
+.peg .offer { max-width: calc(100% - 2px); justify-content: center }
+
+@container (max-width: 370px) {
+  .peg .offer { gap: 0.15em; padding-inline: 0.3em }
+}

@@ -76,11 +76,16 @@ pub view Cloakroom() {
   </div>
 }
 
+// A label is part of its coat, though its top lies over the rail above.
 fn peg_under(pointer: Point) -> Peg? {
-  all_pegs.first_where(peg => {
-    box = page.rect("#peg-{peg}") else return false
-    box.x <= pointer.x < box.x + box.width and box.y <= pointer.y < box.y + box.height
-  })
+  labeled = all_pegs.first_where(peg => covers("#peg-{peg} .offer", pointer))
+  if labeled is not none { return labeled }
+  all_pegs.first_where(peg => covers("#peg-{peg}", pointer))
+}
+
+fn covers(selector: Str, pointer: Point) -> Bool {
+  box = page.rect(selector) else return false
+  box.x <= pointer.x < box.x + box.width and box.y <= pointer.y < box.y + box.height
 }
 
 // `pull` is how far the coat has been dragged from its peg, in pixels.
