@@ -1,6 +1,6 @@
 // What a finger or a mouse does near the edges of a coat and its label.
 import test_tabs { BrowserTab, css, wait }
-import ../playing { friends, open_game, open_phone, pin, prompt, swap, tap }
+import ../playing { coat, friends, on_peg, open_game, open_phone, pin, prompt, swap, tap }
 import ../rules/sitting { for_puzzle }
 import ./floor_plan { Point }
 
@@ -129,4 +129,40 @@ test "a press anywhere on a label does what the label says, at any width" {
       }
     }
   }
+}
+
+// Rests 2 pixels inside a coat's side, and moves 4 toward the neighbor. `toward` is 1 for the
+// right.
+fn slip(tab: BrowserTab, name: Str, toward: F64) {
+  box = tab.bounding_box(coat(name))
+  (x, y) = (box.x + box.width / 2.0 + toward * (box.width / 2.0 - 2.0), box.y + box.height / 2.0)
+  press(tab, :resting_finger, [Point { x, y }, Point { x: x + toward * 4.0, y }])
+}
+
+fn middle(tab: BrowserTab, name: Str) -> Point {
+  box = tab.bounding_box(coat(name))
+  Point { x: box.x + box.width / 2.0, y: box.y + box.height / 2.0 }
+}
+
+test "a finger that slips over a coat's side picks it out, where a real drag swaps it" {
+  set_time_limit(120s)
+  tab = open_phone(friends)
+  slip(tab, "Lirrin", 1.0)
+  expect prompt(tab) == "Gold to move. Tap Lirrin again to pin it, or a neighbor to swap."
+  expect held(tab) == "Lirrin" and tab.texts(css(".bell")) == ["30 moves left"]
+  press(tab, :resting_finger, [middle(tab, "Lirrin"), middle(tab, "Hesper")])
+  expect held(tab) == ""
+  slip(tab, "Hesper", 1.0)
+  expect minutes(tab) == ["Gold swapped Lirrin and Hesper."]
+  expect held(tab) == "Hesper" and tab.texts(css(".bell")) == ["29 moves left"]
+}
+
+test "a finger that slips toward the coat that it was just swapped with doesn't poach" {
+  set_time_limit(120s)
+  tab = open_phone(friends)
+  set_up_poach_after_swap(tab)
+  slip(tab, "Calmora", -1.0)
+  expect prompt(tab).starts_with("Rose to move. Pressure 15% against leverage 10%.")
+  expect held(tab) == "Calmora" and tab.texts(css(".bell")) == ["23 moves left"]
+  expect on_peg(tab, 7) == "Calmora, 14 votes, leverage 10%, gold, open to a poach"
 }
