@@ -1,7 +1,11 @@
 // What a finger or a mouse does near the edges of a coat and its label.
-import test_tabs { BrowserTab, css, wait }
+import random
+import test_tabs { BoundingBox, BrowserTab, css, wait }
 import ../playing { coat, friends, on_peg, open_game, open_phone, pin, prompt, swap, tap }
+import ../rules/board { Board }
+import ../rules/group { Peg, all_pegs }
 import ../rules/sitting { for_puzzle }
+import ../words
 import ./floor_plan { Point }
 
 with test_tabs
@@ -10,6 +14,11 @@ type Manner = brisk_finger | resting_finger | mouse
 
 // Presses at the first of these points in the window, moves through the rest, and lets go.
 fn press(tab: BrowserTab, manner: Manner, path: [Point]) {
+  press_down(tab, manner, path)
+  lift(tab, manner)
+}
+
+fn press_down(tab: BrowserTab, manner: Manner, path: [Point]) {
   board = css(".cloakroom")
   corner = tab.bounding_box(board)
   for step, point in path {
@@ -24,7 +33,9 @@ fn press(tab: BrowserTab, manner: Manner, path: [Point]) {
       tab.finger_move(board, x, y)
     }
   }
+}
 
+fn lift(tab: BrowserTab, manner: Manner) {
   if manner == :mouse { tab.pointer_up() } else { tab.finger_up() }
 }
 
@@ -165,4 +176,62 @@ test "a finger that slips toward the coat that it was just swapped with doesn't 
   expect prompt(tab).starts_with("Rose to move. Pressure 15% against leverage 10%.")
   expect held(tab) == "Calmora" and tab.texts(css(".bell")) == ["23 moves left"]
   expect on_peg(tab, 7) == "Calmora, 14 votes, leverage 10%, gold, open to a poach"
+}
+
+// The coat that a player sees at a point. Labels are drawn over the coats.
+fn seen_at(tab: BrowserTab, point: Point) -> Peg? {
+  dot = BoundingBox { x: point.x, y: point.y, width: 0.01, height: 0.01 }
+  labeled = all_pegs.first_where(peg => {
+    label = css("#peg-{peg} .offer")
+    tab.count(label) == 1 and tab.bounding_box(label).overlaps(dot)
+  })
+
+  if labeled is not none { return labeled }
+  Peg.of(try tab.bounding_boxes(css(".peg")).find_where(box => box.overlaps(dot)))
+}
+
+// The point that's this far out from a start 4 pixels inside one of a box's four sides.
+fn across_side(box: BoundingBox, side: Int, distance: F64) -> Point {
+  (x, y, out) = (box.x + 0.6 * box.width, box.y + 0.6 * box.height, distance - 4.0)
+  match side {
+    0 => Point { x: box.x - out, y }
+    1 => Point { x: box.x + box.width + out, y }
+    2 => Point { x, y: box.y - out }
+    else => Point { x, y: box.y + box.height + out }
+  }
+}
+
+test "each press near a coat's edge is one tap or one drag, by the ticket's rule" {
+  set_time_limit(240s)
+  manner = each(Manner.brisk_finger, :resting_finger, :mouse)
+  tab = open_phone(friends)
+  var model = Board(friends), dice = random.new(23)
+
+  // A quick finger that went any further would scroll.
+  distances =
+    [0.0, 2.0, 5.0, 9.0, -9.0, 12.0, -30.0, 40.0][..if manner == :brisk_finger { 5 } else { 8 }]
+  for _ in 0..40 {
+    // Most moves need the same coat, or its neighbor, to be pressed next.
+    peg = [5, 6, 9, model.held else 2][dice.below(4)]
+    (box, side) = (tab.bounding_box(css("#peg-{peg}")), dice.below(4))
+    stops = [0.0, distances[dice.below(distances.size)], distances[dice.below(distances.size)]]
+    path = stops.map(distance => across_side(box, side, distance))
+    is_drag = any i in 1..3 { stops[i].abs() > 10.0 and seen_at(tab, path[i]) != peg }
+    press_down(tab, manner, path)
+    target = seen_at(tab, path[2])
+    lift(tab, manner)
+
+    if is_drag {
+      model.hold(peg)
+      if target != peg or manner != :mouse { _ = model.drop_on(peg, target) }
+    } else {
+      _ = model.tap(peg)
+    }
+
+    expect minutes(tab) == model.game.positions[1..].map(it => words.minute(friends, it))
+    expect held(tab) == (model.held.map(it => words.name_at(model.game.now().rack, it)) else "")
+  }
+
+  expect model.game.moves().any(it => it is :pin(_))
+    and model.game.moves().any(it => it is :swap(_, _))
 }
