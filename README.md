@@ -18,6 +18,19 @@ The page is written in Stet, whose pages are experimental. It has been tried onl
     stet prove          # proves the claims
     stet release        # writes the site to site/dist
 
+## Taps and drags
+
+**A press is one tap or one drag, never both.** It's a drag only once it has left its coat, whose label counts as part of it, and has also gone more than 10 pixels from where it began. Any other press is a tap on the coat where it began, however long it lasts.
+
+So a press anywhere on a label does what the label says. One press makes one move at most, a pin or a poach takes two presses or a hint and a press, and no coat is held when a turn begins.
+
+Where the ticket was silent:
+
+- **A press becomes a drag when it's off its coat and past 10 pixels at the same moment,** and stays one until it ends.
+- **A finger has to rest for a moment before it can drag.** One that sets off at once is scrolling, and makes no move, even if it stops before the page has moved.
+- **A coat that's dragged back to its own peg** stays held with a mouse, and is let go with a finger.
+- **On a narrow phone the labels are tighter,** so that none reaches over the coat beside it.
+
 ## The figures on the board
 
 - **Beside its green bar, each coat shows its share of all twelve coats' leverage,** to the nearest whole percent, with halves going up. The twelve needn't add up to 100.

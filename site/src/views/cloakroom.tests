@@ -95,9 +95,9 @@ test "a second tap pins, though the finger lingers" {
   expect on_peg(tab, 5) == "Lirrin, 1 vote, leverage 7%, gold"
 }
 
-type Press = brisk | lingering | unsteady
+type Manner = brisk | lingering | unsteady
 
-fn press(tab: BrowserTab, manner: Press, name: Str) {
+fn press(tab: BrowserTab, manner: Manner, name: Str) {
   match manner {
     :brisk => tab.click(coat(name))
     :lingering => {
@@ -116,7 +116,7 @@ fn press(tab: BrowserTab, manner: Press, name: Str) {
 
 test "a press that stays on its peg is a tap, however slow or unsteady it is" {
   set_time_limit(120s)
-  manner = each(Press.brisk, :lingering, :unsteady)
+  manner = each(Manner.brisk, :lingering, :unsteady)
   tab = open_hall()
 
   // These pin, swap, change their mind, let go, and try to swap straight back.

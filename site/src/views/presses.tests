@@ -235,3 +235,83 @@ test "each press near a coat's edge is one tap or one drag, by the ticket's rule
   expect model.game.moves().any(it => it is :pin(_))
     and model.game.moves().any(it => it is :swap(_, _))
 }
+
+fn inside_right_side(tab: BrowserTab, name: Str) -> Point {
+  box = tab.bounding_box(coat(name))
+  Point { x: (box.x + box.width).floor() - 2.0, y: (box.y + box.height / 2.0).floor() }
+}
+
+test "a press that has left its coat is a tap at 10 pixels, and a drag beyond them" {
+  set_time_limit(120s)
+  tab = open_game(friends)
+  start = inside_right_side(tab, "Lirrin")
+  press(tab, :mouse, [start, Point { x: start.x + 6.0, y: start.y + 8.0 }])
+  expect held(tab) == "Lirrin" and minutes(tab) == []
+  press(tab, :mouse, [start, Point { x: start.x + 7.0, y: start.y + 8.0 }])
+  expect held(tab) == "" and minutes(tab) == ["Gold swapped Lirrin and Hesper."]
+}
+
+test "a coat that's dropped on the top of a Swap label swaps with that label's coat" {
+  set_time_limit(120s)
+  tab = open_phone(friends)
+  tap(tab, "Lirrin")
+  press(tab, :resting_finger, [middle(tab, "Lirrin"), top_of_label(tab, "Hesper", -10.0)])
+  expect minutes(tab) == ["Gold swapped Lirrin and Hesper."]
+}
+
+test "a drag that's refused, brought back or called off isn't a tap as well" {
+  set_time_limit(120s)
+  tab = open_phone(friends)
+  swap(tab, "Lirrin", "Hesper")
+  start = inside_right_side(tab, "Hesper")
+  over = Point { ..start, x: start.x + 12.0 }
+  press(tab, :resting_finger, [start, over])
+  expect prompt(tab) == "Rose to move. Those two were just swapped, and can't go straight back."
+  press(tab, :resting_finger, [start, over, start])
+  expect held(tab) == ""
+  press_down(tab, :mouse, [start, over, start])
+  tab.press("escape")
+  lift(tab, :mouse)
+  expect held(tab) == "" and minutes(tab) == ["Gold swapped Lirrin and Hesper."]
+}
+
+test "a finger that moves off a held coat at once scrolls, and makes no move" {
+  set_time_limit(120s)
+  tab = open_phone(friends)
+  tap(tab, "Lirrin")
+  (edge, start) = (inside_right_side(tab, "Lirrin"), middle(tab, "Lirrin"))
+  press(tab, :brisk_finger, [edge, Point { ..edge, x: edge.x + 13.0 }])
+  press(tab, :brisk_finger, [start, Point { ..start, y: start.y - 120.0 }])
+  expect middle(tab, "Lirrin").y < start.y - 50.0
+  expect held(tab) == "Lirrin" and minutes(tab) == []
+}
+
+test "a second finger adds no tap of its own" {
+  set_time_limit(120s)
+  tab = open_phone(friends)
+  press_down(tab, :resting_finger, [middle(tab, "Lirrin")])
+  tab.finger_down(coat(each("Lirrin", "Hesper")), 20.0, 60.0, finger: 2)
+  first_up = each(1, 2)
+  tab.finger_up(finger: first_up)
+  tab.finger_up(finger: 3 - first_up)
+  expect held(tab) == "Lirrin" and minutes(tab) == []
+}
+
+test "a key or a tap works straight after a drag that ended in no click" {
+  set_time_limit(120s)
+  tab = open_phone(friends)
+  press(tab, :resting_finger, [middle(tab, "Lirrin"), middle(tab, "Hesper")])
+  if each(true, false) { tap(tab, "Drevia") } else { tab.tap(coat("Drevia")) }
+  expect held(tab) == "Drevia"
+}
+
+test "a tap on the wall lets go, though the press before it ended in no click" {
+  set_time_limit(120s)
+  tab = open_phone(friends)
+  start = middle(tab, "Lirrin")
+  press(tab, :resting_finger, [start, Point { ..start, x: start.x + 25.0 }])
+  expect held(tab) == "Lirrin"
+  wall = tab.bounding_box(css(".wall"))
+  press(tab, :brisk_finger, [Point { x: wall.x + 10.0, y: start.y }])
+  expect held(tab) == ""
+}
