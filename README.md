@@ -104,6 +104,7 @@ The claims are in site/src/rules, apart from three in app.stet and one in words.
 | A summit starts with 30 moves, each move uses one, and it's a deadlock if nobody has won when they run out. | sitting, position |
 | Every move in a game is legal, even in a game that's loaded from a save. A game's setup and its moves, which are what's saved, give back the same game in the same version of the page. | game, sitting |
 | A tap or a drag makes just the move that it points at, only on a person's turn, and that move leaves no coat held. A hint or the replay never changes the game. | board |
+| No coat is held when a turn begins, whether that's after a tap, a drag, a rival's reply or Undo, or in a game that's just been started or loaded. | board |
 | Undo goes back to just before a person's latest move, and makes no move of its own. | sitting, board |
 | Before a new game, the page checks for an unfinished summit in which a person has moved, and goes on only if there's none or you agree. It looks only at this tab's game (see Limits). | board, app |
 | A rival replies with just the one move that it chose, and only after its pause. | board, app |

@@ -38,6 +38,7 @@ spec fn Board.has_played(self, earlier: Board, move: Move) -> Bool {
 
 pub fn Board.new(sitting: Sitting, moves: [Move] = []) -> Board {
   claim result.sitting == sitting and result.game == sitting.replay(moves)
+  claim result.held is none
 
   Board { sitting, game: sitting.replay(moves) }
 }
@@ -192,7 +193,7 @@ pub fn Board.undo(edit self) -> Bool {
     not result and @has_same_game(before)
   }
 
-  claim if result { is_persons_turn(@sitting, @game) }
+  claim if result { is_persons_turn(@sitting, @game) and @held is none }
 
   kept = @sitting.undo_point(@game) else return false
   self = Board { sitting: @sitting, game: @game.up_to(kept) }
@@ -212,6 +213,7 @@ pub fn Board.reply(edit self) -> Bool {
   }
 
   claim not @is_rival_thinking()
+  claim if result { @held is none }
 
   rival = @sitting.rival_to_move(@game.now()) else return false
   move = rival.choose(@game.now()) else return false
