@@ -31,6 +31,10 @@ Where the ticket was silent:
 - **A coat that's dragged back to its own peg** stays held with a mouse, and is let go with a finger.
 - **On a narrow phone the labels are tighter,** so that none reaches over the coat beside it.
 
+## Screen readers
+
+After a coat's name, votes, figure, ribbon and mark, a screen reader names its neighbors in the position that's shown, rail by rail and from left to right. While a coat is held, it then gives any label that shows there: "Pin", "Poach", "Swap" or "Not yet". For example: "Galdor, 6 votes, leverage 9%, undecided. Neighbors: Arvenia, Elsmark, Kestany and Lirrin. Swap."
+
 ## The figures on the board
 
 - **Beside its green bar, each coat shows its share of all twelve coats' leverage,** to the nearest whole percent, with halves going up. The twelve needn't add up to 100.
@@ -86,6 +90,7 @@ The claims are in site/src/rules, apart from three in app.stet and one in words.
 |-|-|
 | A side has won exactly when some connected group of coats wears its ribbon and holds strictly more than half the votes. Both sides can't have won. | room, rack, position |
 | Each pair of neighbors gets one dotted line, and no other pair gets any. | room |
+| The pegs that are listed as a coat's neighbors, for a screen reader, are exactly those that the dotted lines join to it, once each and in the order of their numbers. Turning them into names is only tested, and so is that the pegs are numbered in reading order. | room |
 | Every position has one coat for each of the twelve delegations, in any deal or puzzle. | summit, position |
 | Leverage is the exact number of coalitions that a delegation tips, both as the coats hang and if all could talk. | leverage |
 | The table and the chart are given every coat once, with its own count of leverage. The kingmaker has the fewest votes of the coats that the winning bloc couldn't do without. | standing |

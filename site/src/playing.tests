@@ -58,7 +58,8 @@ pub fn swap(tab: BrowserTab, first: Str, second: Str) {
   tab.press_in(coat(second), "enter")
 }
 
-pub fn on_peg(tab: BrowserTab, peg: Int) -> Text { tab.name_of(css("#peg-{peg}")) }
+// What a screen reader says of the coat itself. speech.tests has the rest.
+pub fn on_peg(tab: BrowserTab, peg: Int) -> Text { tab.name_of(css("#peg-{peg}")).cut_text(". Neighbor").0 }
 
 // The figures on the board, in the order of the pegs that their coats hang on.
 pub fn figures(tab: BrowserTab) -> Text {

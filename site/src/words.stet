@@ -21,6 +21,12 @@ pub fn votes(count: Int) -> Text { count.with_noun("vote", "votes") }
 
 pub fn name_at(rack: Rack, peg: Peg) -> Text { rack.coats[peg].delegation.title }
 
+pub fn neighbors(rack: Rack, peg: Peg) -> Text {
+  var names = rack.room.neighbors_of(peg).map(other => name_at(rack, other))
+  last = names.pop() else return "No neighbors."
+  if names.is_empty() { "Neighbor: {last}." } else { "Neighbors: {names.join(", ")} and {last}." }
+}
+
 pub fn headline(sitting: Sitting, position: Position) -> Text {
   match position.outcome {
     :won(side) => "{fixer_name(sitting, side)} carried the vote."

@@ -86,6 +86,18 @@ pub fn Room.are_neighbors(self, a: Peg, b: Peg) -> Bool {
   has(@neighbors[a], b)
 }
 
+// Pegs are numbered in reading order, so these go rail by rail, and from left to right.
+pub fn Room.neighbors_of(self, peg: Peg) -> List<Peg> {
+  // A screen reader names just the coats that the board's lines join.
+  claim every other: Peg {
+    result.has(other) == (@pairs.has((peg, other)) or @pairs.has((other, peg)))
+  }
+
+  claim every i in 1..result.size { result[i - 1] < result[i] }
+
+  group.all_pegs.filter(other => @are_neighbors(peg, other))
+}
+
 // However a connected group is cut in two, a pair of neighbors lies across the cut.
 pub spec fn Room.is_connected(self, pegs: Group) -> Bool {
   every part: Group {

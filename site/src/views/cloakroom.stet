@@ -191,38 +191,51 @@ view PegButton(entry: Standing, ...button) {
   point = center(session.shown.rack.room, peg)
   weight = "{words.votes(coat.votes)}, leverage {entry.figure}%"
   marked = if mark_on(peg) is some(mark) { ", {mark.label}" } else { "" }
+  neighbors = words.neighbors(session.shown.rack, peg)
+  offered = if offer_on(peg) is some(offer) { " {offer.label}." } else { "" }
 
   <button
     id="peg-{peg}"
     class="cell peg plain"
-    aria-label="{coat.delegation.title}, {weight}, {coat.loyalty()}{marked}"
+    aria-label="{coat.delegation.title}, {weight}, {coat.loyalty()}{marked}. {neighbors}{offered}"
     aria-pressed={session.held == peg}
     aria-disabled={not session.can_move}
     style.left="{point.percent_across()}%"
     style.top="{point.percent_down()}%"
     ...
   >
-    <Offer peg={peg}/>
+    <OfferLabel peg={peg}/>
   </button>
 }
 
-// Says what a tap on this peg would do to the coat that's held.
-view Offer(peg: Peg) {
-  move = session.move_to(peg) else return
-  is_allowed = session.shown.allows(move)
+table Offer | label: Str {
+  pin | "Pin"
+  poach | "Poach"
+  swap | "Swap"
+  barred | "Not yet"
+}
 
+// What a tap on this peg would do to the coat that's held.
+fn offer_on(peg: Peg) -> Offer? {
+  move = try session.move_to(peg)
+  if not session.shown.allows(move) { return if move is :swap(_, _) { :barred } else { none } }
   match move {
-    :pin(_) => if is_allowed {
-      <span class="offer pin side-{session.shown.turn.name}"><Icon name={icons.award}/>"Pin"</span>
-    }
-    :poach(_) => if is_allowed {
-      <span class="offer pin side-{session.shown.turn.name}">
-        <Icon name={icons.handshake}/>"Poach"
-      </span>
-    }
-    :swap(_, _) if is_allowed => <span class="offer" class.hinted={session.hint == move}>
-      <Icon name={icons.arrow_left_right}/>"Swap"
+    :pin(_) => :pin
+    :poach(_) => :poach
+    :swap(_, _) => :swap
+  }
+}
+
+view OfferLabel(peg: Peg) {
+  offer = offer_on(peg) else return
+
+  match offer {
+    :pin | :poach => <span class="offer pin side-{session.shown.turn.name}">
+      <Icon name={if offer == :pin { icons.award } else { icons.handshake }}/>{offer.label}
     </span>
-    :swap(_, _) => <span class="offer barred"><Icon name={icons.lock}/>"Not yet"</span>
+    :swap => <span class="offer" class.hinted={session.hint == session.move_to(peg)}>
+      <Icon name={icons.arrow_left_right}/>{offer.label}
+    </span>
+    :barred => <span class="offer barred"><Icon name={icons.lock}/>{offer.label}</span>
   }
 }
