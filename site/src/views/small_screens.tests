@@ -1,7 +1,9 @@
 // A test can't enlarge the browser's text. But the layout is in rem, so a screen that's two thirds
 // as wide stands in for text at 150%.
 import test_tabs { BrowserTab, css }
-import ../playing { friends, open_phone }
+import ../playing { friends, open_phone, pin }
+import ../rules/sitting { Sitting }
+import ../rules/summit { Summit }
 
 with test_tabs
 
@@ -24,4 +26,35 @@ test "at 340 pixels with text at 150%, the three buttons are on the screen" {
   set_time_limit(120s)
   tab = open_phone(friends, width: 226)
   expect tab.count(css("nav button")) == 3 and lies_within(tab, "nav button", "html")
+}
+
+// These are 320 and 390 pixels with text at 150%, and then widths on both sides of each change in
+// the layout.
+const widths = [213, 260, 304, 305, 320, 340, 384, 385, 640, 641, 960, 961, 1280]
+
+fn expect_to_fit(tab: BrowserTab, boxes: Str) {
+  for width in widths {
+    tab.resize(width, 800)
+    expect not tab.overflows_horizontally(css("html, {boxes}"))
+    expect lies_within(tab, "header button, .prompt button, dialog button", "html")
+  }
+}
+
+test "in every room and at every width, each count is whole and nothing scrolls sideways" {
+  set_time_limit(120s)
+  summit = Summit.all[each(0..Summit.all.size)]
+  tab = open_phone(Sitting { ..friends, scene: :summit(summit, 288) })
+
+  // In these two rooms, the longest counts have four digits.
+  expect tab.has_text(css("tbody"), "1,0") == (summit is :opera | :lodge)
+  expect_to_fit(tab, ".ledger, td .gauge")
+}
+
+test "the dialogs, the chart and the minutes fit every width too" {
+  set_time_limit(120s)
+  tab = open_phone(friends)
+  pin(tab, ["Arvenia", "Fenwald", "Elsmark", "Ixmoor", "Borduk", "Jorvia", "Galdor"])
+  opened = each("How to play", "Puzzles", "New summit", "Leverage", "Minutes")
+  tab.press_in(opened, "enter")
+  expect_to_fit(tab, "dialog, .dossier, .minutes")
 }
