@@ -35,6 +35,10 @@ Where the ticket was silent:
 
 After a coat's name, votes, figure, ribbon and mark, a screen reader names its neighbors in the position that's shown, rail by rail and from left to right. While a coat is held, it then gives any label that shows there: "Pin", "Poach", "Swap" or "Not yet". For example: "Galdor, 6 votes, leverage 9%, undecided. Neighbors: Arvenia, Elsmark, Kestany and Lirrin. Swap."
 
+## Small screens
+
+From 320 pixels up, in all four rooms, every count in the table is whole and nothing scrolls sideways. That holds with text at 150% too, where the three buttons at the top take a second row. To make room, the table's bars get shorter, and with large text on a phone the table grows less than the rest.
+
 ## The figures on the board
 
 - **Beside its green bar, each coat shows its share of all twelve coats' leverage,** to the nearest whole percent, with halves going up. The twelve needn't add up to 100.

@@ -32,7 +32,7 @@ dialog.paper { display: block; width: min(44rem, 100vw - 1rem); max-width: none 
 dialog.paper::backdrop { background: #050b0fb8 }
 dialog.paper h2 { margin: 0; font: 700 1.6rem / 1.2 var(--font-heading) }
 dialog.paper h2 + p { margin: 0.3rem 0 1rem; color: var(--faded-ink) }
-dialog.paper footer { display: flex; gap: 0.5rem; justify-content: end; margin-top: 1rem; background: none }
+dialog.paper footer { display: flex; flex-wrap: wrap; gap: 0.5rem; justify-content: end; margin-top: 1rem; background: none }
 .choices { display: grid; grid-template-columns: repeat(auto-fill, minmax(min(17rem, 100%), 1fr)); gap: 0.5rem; margin: 0 }
 
 /* Whatever belongs to a side takes its colors from these. */

@@ -16,7 +16,7 @@ h1 { font: 600 clamp(1.6rem, 4vw, 2.1rem) / 1.1 var(--font-heading); letter-spac
 h1 i { color: #e4c27a; font-weight: 400 }
 hgroup p { margin: 0; color: var(--haze) }
 
-nav { display: flex; gap: 0.4rem }
+nav { display: flex; flex-wrap: wrap; gap: 0.4rem }
 nav button { border-color: #ffffff30; background: #ffffff0d }
 nav button:hover { background: #ffffff24 }
 
@@ -29,8 +29,13 @@ main {
 }
 
 .table, aside { display: grid; grid-template-columns: minmax(0, 1fr); gap: 0.7rem }
+aside { container: side / inline-size }
 
 @media (max-width: 60rem) {
   .page { max-width: 46rem; padding: 0.75rem 0.6rem }
   main { grid-template-columns: minmax(0, 1fr) }
+}
+
+@media (max-width: 24rem) {
+  nav button { padding-inline: 0.5rem }
 }

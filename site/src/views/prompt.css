@@ -17,7 +17,7 @@ strong { margin-right: 0.2em; font: 700 1.2rem var(--font-heading) }
 
 @media (max-width: 40rem) {
   .prompt { flex-direction: column; gap: 0; align-items: stretch; padding: 0.6rem 0.8rem }
-  .buttons { justify-content: end }
+  .buttons { flex-wrap: wrap; justify-content: end }
   strong { display: block }
   p { min-height: 4.3rem }
 }

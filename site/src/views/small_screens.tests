@@ -28,9 +28,9 @@ test "at 340 pixels with text at 150%, the three buttons are on the screen" {
   expect tab.count(css("nav button")) == 3 and lies_within(tab, "nav button", "html")
 }
 
-// These are 320 and 390 pixels with text at 150%, and then widths on both sides of each change in
-// the layout.
-const widths = [213, 260, 304, 305, 320, 340, 384, 385, 640, 641, 960, 961, 1280]
+// The first stands for 320 pixels with text at 150%. Most others are on both sides of each change
+// in the layout.
+const widths = [213, 240, 241, 304, 305, 320, 340, 384, 385, 640, 641, 960, 961, 1280]
 
 fn expect_to_fit(tab: BrowserTab, boxes: Str) {
   for width in widths {

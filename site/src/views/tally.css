@@ -1,4 +1,4 @@
-.tally { display: grid; grid-template-columns: 1fr auto 1fr; gap: 0.3rem; align-items: end }
+.tally { container-type: inline-size; display: grid; grid-template-columns: 1fr auto 1fr; gap: 0.3rem; align-items: end }
 p { margin: 0 }
 
 .score { display: grid; align-self: stretch; align-content: space-between; color: var(--ribbon); line-height: 1.15 }
@@ -36,4 +36,8 @@ p { margin: 0 }
 @media (max-width: 40rem) {
   .score p, .score .count { flex-direction: column; align-items: start }
   .score.side-rose p { align-items: end; justify-content: start }
+}
+
+@container (max-width: 13.8rem) {
+  .favor { white-space: normal }
 }
