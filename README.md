@@ -29,6 +29,7 @@ Where the ticket was silent:
 - **A press becomes a drag when it's off its coat and past 10 pixels at the same moment,** and stays one until it ends.
 - **A finger has to rest for a moment before it can drag.** One that sets off at once is scrolling, and makes no move, even if it stops before the page has moved.
 - **A coat that's dragged back to its own peg** stays held with a mouse, and is let go with a finger.
+- **A key isn't a press.** Enter repeats if it's kept down, and each repeat is a tap.
 - **On a narrow phone the labels are tighter,** so that none reaches over the coat beside it.
 
 ## Screen readers
@@ -123,7 +124,10 @@ The proofs stop short of these, which are only tested:
 - **Which pegs count as neighbors,** which all of the proofs take as given. All four rooms are compared with lists made by hand.
 - **How well the Attaché and the Baroness play,** beyond taking a win, and that they weigh leverage, plan poaches and guard against them. Each is compared with a search of every line of play, in 400 positions with the favor and 400 without. Their classic moves are compared with four games from before there was a favor.
 - **The puzzles:** that each has just one winning first move, that only the last two have the favor and need a poach, and that the Baroness refutes every other first move. The tests try every line of play.
-- **The wiring:** that each control calls the right rule with the right peg, which presses count as drags, that the check before a new game looks at the game on the board, that a rival's pause begins on its turn and lasts under a second, that each change is written to storage and read back, that the lobby's switch reaches the game, that wins are recorded for each way of playing, and that old saves come back as classic.
+- **Which presses are taps and which are drags,** and so that one press makes one move at most. Presses all round each kind of label, and random ones near the coats' edges, are tried with a mouse and an emulated finger, and compared with the rule.
+- **What a screen reader is told.** In all four rooms, with each coat held in turn, the neighbors and labels in the coats' names are compared with those that are drawn. No real screen reader has been tried.
+- **That the page fits,** at thirteen widths. In the tests, a narrower screen stands in for large text.
+- **The wiring:** that each control calls the right rule with the right peg, that the check before a new game looks at the game on the board, that a rival's pause begins on its turn and lasts under a second, that each change is written to storage and read back, that the lobby's switch reaches the game, that wins are recorded for each way of playing, and that old saves come back as classic.
 - **All that the page draws and says:** where the pegs, lines and colors are, the tally, the figures on the coats and that they cover nothing, which sentence is shown and the numbers in it, the marks for the favor and for poaches, the warnings, the table, and the chart with its percents and its Banzhaf marks. Page tests compare the figures with ones that were worked out separately. In random games in all four rooms, what the holder is told is compared with the figures and with what a second tap does.
 
 A saved game is checked as it's loaded, and stops short at a move that breaks a rule or in which a rival passes up a majority. If a tab's save can't be read at all, the tab gets the game that changed last, or else the first visit's. The proofs also trust Stet's own libraries, and its model of how a page runs.
