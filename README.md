@@ -29,7 +29,6 @@ Where the ticket was silent:
 - **A press becomes a drag when it's off its coat and past 10 pixels at the same moment,** and stays one until it ends.
 - **A finger has to rest for a moment before it can drag.** One that sets off at once is scrolling, and makes no move, even if it stops before the page has moved.
 - **A coat that's dragged back to its own peg** stays held with a mouse, and is let go with a finger.
-- **A key isn't a press.** Enter repeats if it's kept down, and each repeat is a tap.
 - **On a narrow phone the labels are tighter,** so that none reaches over the coat beside it.
 
 ## Screen readers
