@@ -59,7 +59,9 @@ pub fn swap(tab: BrowserTab, first: Str, second: Str) {
 }
 
 // What a screen reader says of the coat itself. speech.tests has the rest.
-pub fn on_peg(tab: BrowserTab, peg: Int) -> Text { tab.name_of(css("#peg-{peg}")).cut_text(". Neighbor").0 }
+pub fn on_peg(tab: BrowserTab, peg: Int) -> Text {
+  tab.name_of(css("#peg-{peg}")).cut_text(". Neighbor").0
+}
 
 // The figures on the board, in the order of the pegs that their coats hang on.
 pub fn figures(tab: BrowserTab) -> Text {

@@ -209,16 +209,19 @@ view PegButton(entry: Standing, ...button) {
 }
 
 table Offer | label: Str {
-  pin | "Pin"
-  poach | "Poach"
-  swap | "Swap"
-  barred | "Not yet"
+  pin       | "Pin"
+  poach     | "Poach"
+  swap      | "Swap"
+  barred    | "Not yet"
 }
 
 // What a tap on this peg would do to the coat that's held.
 fn offer_on(peg: Peg) -> Offer? {
   move = try session.move_to(peg)
-  if not session.shown.allows(move) { return if move is :swap(_, _) { :barred } else { none } }
+  if not session.shown.allows(move) {
+    return if move is :swap(_, _) { :barred } else { none }
+  }
+
   match move {
     :pin(_) => :pin
     :poach(_) => :poach
