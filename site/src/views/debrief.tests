@@ -1,6 +1,6 @@
 // The shares here were worked out by a separate program, from the hall's plan and its votes.
 import test_tabs { BrowserTab, css, role, wait }
-import ../playing { coat, on_peg, open_hall, pin, prompt, swap }
+import ../playing { coat, on_peg, open_hall, open_with_favor, pin, prompt, swap }
 
 with test_tabs
 
@@ -66,4 +66,15 @@ test "the keyboard can bring up a row's count of coalitions" {
   tab.press_in("Replay", "shift+tab")
   wait(1s)
   expect tab.texts(role(:tooltip)) == [tab.name_of(css(".entry[aria-label^=Lirrin]"))]
+}
+
+test "a swap that joins up the other side's majority wins it for them, and names their kingmaker" {
+  tab = open_with_favor(pins: [
+    "Arvenia", "Fenwald", "Elsmark", "Ixmoor", "Borduk", "Jorvia", "Hesper",
+  ])
+  swap(tab, "Arvenia", "Galdor")
+  expect prompt(tab)
+    == "Gold carried the vote. 51 votes in one bloc, and it all hung on Hesper's 5 votes."
+  expect tab.texts(css(".coat:has(.offer) .name")) == ["Hesper"]
+  expect tab.texts(css(".offer")) == ["Kingmaker"]
 }

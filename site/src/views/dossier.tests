@@ -1,6 +1,6 @@
 // The counts here were worked out by a separate program, from the hall's plan and its votes.
 import test_tabs { css }
-import ../playing { open_hall, pin, swap }
+import ../playing { open_hall, open_with_favor, pin, swap }
 
 with test_tabs
 
@@ -39,4 +39,13 @@ test "the table shows whose ribbon each delegation wears" {
   pin(tab, ["Lirrin", "Galdor"])
   expect tab.texts(css("td:has(.side-gold)")) == ["Lirrin"]
   expect tab.texts(css("td:has(.side-rose)")) == ["Galdor"]
+}
+
+test "a table that's sorted by votes stays so after a swap, with the new counts" {
+  tab = open_with_favor()
+  tab.click("Votes")
+  swap(tab, "Lirrin", "Galdor")
+  expect tab.texts(css("td:nth-child(2)")).join(" ") == "1 2 2 3 5 6 8 9 13 14 18 19"
+  rows = tab.texts(css("tbody tr"))
+  expect rows.first() == "Lirrin 1 213" and rows.last() == "Arvenia 19 363"
 }

@@ -155,6 +155,16 @@ test "the favor stays on or off as it was chosen, through a puzzle and a reload"
   expect tab.is_checked(favor_switch) == is_wanted
 }
 
+test "Cancel forgets that the favor was switched off" {
+  tab = open_tab("/")
+  tab.click("New summit")
+  tab.click(favor_switch)
+  expect not tab.is_checked(favor_switch)
+  tab.click("Cancel")
+  tab.click("New summit")
+  expect tab.is_checked(favor_switch)
+}
+
 test "playing again keeps the way of playing" {
   (sitting, holder) = each((first_visit, "The Attaché"), (classic, ""))
   tab = open_game(sitting, moves: nearly_won + [Move.pin(1)])

@@ -25,3 +25,13 @@ test "a beaten rival concedes, and the replay brings back what they said before"
   tab.type("Replay", "2")
   expect tab.texts(css("q")) == ["Fenwald is mine. It has 8 votes, and could tip 125 coalitions."]
 }
+
+test "a rival remarks on their swap" {
+  tab = open_game(first_visit, moves: [:pin(0), :swap(5, 6)])
+  expect tab.texts(css("q")) == ["Oh dear. Hesper and Lirrin seem to have changed places."]
+}
+
+test "a rival remarks on their poach" {
+  tab = open_game(first_visit, moves: [:pin(7), :pin(3), :pin(0), :poach(7)])
+  expect tab.texts(css("q")) == ["Calmora has seen reason. I suppose that I owe you a favor."]
+}

@@ -1,7 +1,9 @@
 // What a finger or a mouse does near the edges of a coat and its label.
 import random
 import test_tabs { BoundingBox, BrowserTab, css, wait }
-import ../playing { coat, friends, on_peg, open_game, open_phone, pin, prompt, swap, tap }
+import ../playing {
+  coat, favor_holder, friends, on_peg, open_game, open_phone, pin, prompt, swap, tap,
+}
 import ../rules/board { Board }
 import ../rules/group { Peg, all_pegs }
 import ../rules/sitting { for_puzzle }
@@ -314,4 +316,46 @@ test "a tap on the wall lets go, though the press before it ended in no click" {
   wall = tab.bounding_box(css(".wall"))
   press(tab, :brisk_finger, [Point { x: wall.x + 10.0, y: start.y }])
   expect held(tab) == ""
+}
+
+test "a drag that's interrupted makes no move, and the next tap works" {
+  set_time_limit(120s)
+  tab = open_phone(friends)
+  press_down(tab, :resting_finger, [middle(tab, "Lirrin"), middle(tab, "Hesper")])
+  expect held(tab) == "Lirrin"
+  tab.cancel_touch()
+  expect held(tab) == "" and tab.texts(css(".bell")) == ["30 moves left"]
+  tab.tap(coat("Drevia"))
+  expect held(tab) == "Drevia"
+}
+
+test "a second touch that's interrupted at once leaves the coat held, and doesn't pin it" {
+  set_time_limit(120s)
+  tab = open_phone(friends)
+  tab.tap(coat("Lirrin"))
+  press_down(tab, :brisk_finger, [middle(tab, "Lirrin")])
+  tab.cancel_touch()
+  expect held(tab) == "Lirrin" and tab.texts(css(".bell")) == ["30 moves left"]
+  expect on_peg(tab, 5) == "Lirrin, 1 vote, leverage 7%, undecided"
+}
+
+test "a right click neither pins nor swaps" {
+  set_time_limit(120s)
+  tab = open_game(friends)
+  tab.click(coat("Lirrin"))
+  tab.right_click(coat("Lirrin"))
+  tab.right_click(coat("Hesper"))
+  expect held(tab) == "Lirrin" and tab.texts(css(".bell")) == ["30 moves left"]
+  expect on_peg(tab, 5) == "Lirrin, 1 vote, leverage 7%, undecided"
+}
+
+test "dragging a coat that's open to a poach swaps it, and doesn't poach it" {
+  set_time_limit(120s)
+  tab = open_game(friends)
+  pin(tab, ["Calmora", "Borduk", "Arvenia"])
+  expect on_peg(tab, 7) == "Calmora, 14 votes, leverage 10%, gold, open to a poach"
+  tab.drag(coat("Calmora"), coat("Borduk"))
+  expect minutes(tab)[3..] == ["Rose swapped Calmora and Borduk."]
+  expect on_peg(tab, 3) == "Calmora, 14 votes, leverage 12%, gold, open to a poach"
+  expect favor_holder(tab) == "Rose"
 }
