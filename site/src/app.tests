@@ -1,10 +1,10 @@
 import test_tabs { css, open_blank_tab, open_tab, wait }
-import ./playing { coat, on_peg, open_hall, pin, prompt, swap }
+import ./playing { bell, coat, held, on_peg, open_classic_hall, pin, prompt, swap, tap }
 
 with test_tabs
 
 test "a second tap pins a ribbon, and the sides take turns" {
-  tab = open_hall()
+  tab = open_classic_hall()
   tab.click(coat("Lirrin"))
   expect on_peg(tab, 5) == "Lirrin, 1 vote, leverage 7%, undecided"
   tab.click(coat("Lirrin"))
@@ -16,8 +16,7 @@ test "a second tap pins a ribbon, and the sides take turns" {
 }
 
 test "a held coat offers a swap with just its neighbors, and takes its ribbon along" {
-  tab = open_hall()
-  pin(tab, ["Arvenia"])
+  tab = open_classic_hall(pins: ["Arvenia"])
   tab.click(coat("Arvenia"))
   expect tab.texts(css(".offer")) == ["Swap", "Swap"]
   tab.click(coat("Kestany"))
@@ -27,7 +26,7 @@ test "a held coat offers a swap with just its neighbors, and takes its ribbon al
 }
 
 test "a swap can't be reversed at once, but can a move later" {
-  tab = open_hall()
+  tab = open_classic_hall()
   swap(tab, "Arvenia", "Galdor")
   swap(tab, "Galdor", "Arvenia")
   expect on_peg(tab, 0) == "Galdor, 6 votes, leverage 3%, undecided"
@@ -38,46 +37,44 @@ test "a swap can't be reversed at once, but can a move later" {
 }
 
 test "a change of mind makes no move" {
-  tab = open_hall()
+  tab = open_classic_hall()
   tab.click(coat("Arvenia"))
   tab.click(coat("Drevia"))
-  expect tab.texts(css(".held .name")) == ["Drevia"]
+  expect held(tab) == "Drevia"
   tab.press("escape")
-  expect tab.count(css(".held")) == 0 and tab.count(css(".ribbon")) == 0
+  expect held(tab) == "" and tab.count(css(".ribbon")) == 0
 }
 
 test "nobody can pin over a ribbon" {
-  tab = open_hall()
-  pin(tab, ["Lirrin", "Lirrin", "Hesper"])
+  tab = open_classic_hall(pins: ["Lirrin", "Lirrin", "Hesper"])
   expect on_peg(tab, 5) == "Lirrin, 1 vote, leverage 7%, gold"
   expect on_peg(tab, 6) == "Hesper, 5 votes, leverage 10%, rose"
 }
 
 test "a side's color joins its neighboring coats and no others" {
-  tab = open_hall()
-  pin(tab, ["Arvenia", "Elsmark", "Galdor", "Drevia"])
+  tab = open_classic_hall(pins: ["Arvenia", "Elsmark", "Galdor", "Drevia"])
   expect tab.count(css(".territory.side-gold line")) == 1
   expect tab.count(css(".territory.side-rose line")) == 0
   expect tab.count(css(".territory.side-rose circle")) == 2
 }
 
 test "the tally tells a side's biggest bloc from all that it has pinned" {
-  tab = open_hall()
-  pin(tab, ["Arvenia", "Borduk", "Galdor", "Fenwald", "Drevia"])
+  tab = open_classic_hall(pins: ["Arvenia", "Borduk", "Galdor", "Fenwald", "Drevia"])
   expect tab.texts(css(".score b")) == ["25", "18"]
   expect tab.texts(css(".score .count"))
     == ["25 votes joined 38 held in all", "18 votes joined 26 held in all"]
   expect tab.attribute(css(".bar .joined.side-gold"), "style") == "width: 25%;"
   expect tab.attribute(css(".bar .pinned.side-rose"), "style") == "width: 26%;"
-  expect tab.texts(css(".bell")) == ["25 moves left"]
+  expect bell(tab) == "25 moves left"
 }
 
 test "a bloc of exactly half the votes doesn't win, and one more vote does" {
-  tab = open_hall()
-  pin(tab, ["Borduk", "Fenwald", "Calmora", "Ixmoor", "Drevia", "Kestany", "Hesper"])
+  tab = open_classic_hall(pins: [
+    "Borduk", "Fenwald", "Calmora", "Ixmoor", "Drevia", "Kestany", "Hesper",
+  ])
   expect tab.texts(css(".score b")) == ["50", "13"]
   expect prompt(tab) == "Rose to move. Careful: the other side is one move from a majority."
-  tab.press_in(coat("Galdor"), "enter")
+  tap(tab, "Galdor")
   expect prompt(tab).contains("Careful: the other side is one move from a majority. Tap Galdor")
   tab.press("escape")
   pin(tab, ["Elsmark", "Lirrin"])
@@ -86,8 +83,9 @@ test "a bloc of exactly half the votes doesn't win, and one more vote does" {
 }
 
 test "a majority in pieces doesn't win, and each side is told what's left to play for" {
-  tab = open_hall()
-  pin(tab, ["Arvenia", "Calmora", "Borduk", "Elsmark", "Drevia", "Galdor", "Fenwald"])
+  tab = open_classic_hall(pins: [
+    "Arvenia", "Calmora", "Borduk", "Elsmark", "Drevia", "Galdor", "Fenwald",
+  ])
   expect prompt(tab)
     == "Rose to move. You can't reach 51 now. Keep their coats apart until the bell."
   pin(tab, ["Hesper"])
@@ -95,14 +93,14 @@ test "a majority in pieces doesn't win, and each side is told what's left to pla
 }
 
 test "a refused swap is explained, and doesn't cost the turn" {
-  tab = open_hall()
+  tab = open_classic_hall()
   swap(tab, "Arvenia", "Galdor")
   swap(tab, "Arvenia", "Galdor")
   expect prompt(tab) == "Rose to move. Those two were just swapped, and can't go straight back."
 }
 
 test "the bell ends a game after thirty moves" {
-  tab = open_hall()
+  tab = open_classic_hall()
   for _ in 0..15 {
     swap(tab, "Arvenia", "Galdor")
     swap(tab, "Calmora", "Drevia")
@@ -113,8 +111,7 @@ test "the bell ends a game after thirty moves" {
 }
 
 test "the rules can be read in the middle of a game" {
-  tab = open_hall()
-  pin(tab, ["Lirrin"])
+  tab = open_classic_hall(pins: ["Lirrin"])
   tab.click("How to play")
   expect tab.is_visible("Votes aren't power") and tab.is_visible("Call in the favor")
   tab.click("To the cloakroom")
@@ -155,15 +152,14 @@ test "the page survives someone who clicks at random" {
 }
 
 test "exactly half the votes is enough to shut the other side out" {
-  tab = open_hall()
-  pin(tab, ["Arvenia", "Calmora", "Borduk", "Elsmark", "Drevia"])
+  tab = open_classic_hall(pins: ["Arvenia", "Calmora", "Borduk", "Elsmark", "Drevia"])
   expect prompt(tab)
     == "Rose to move. You can't reach 51 now. Keep their coats apart until the bell."
 }
 
 test "Tab reaches every tooltip, during a game and after it" {
   set_time_limit(120s)
-  tab = open_hall()
+  tab = open_classic_hall()
   pin(tab, [
     "Arvenia", "Fenwald", "Elsmark", "Ixmoor", "Borduk", "Jorvia", each("Galdor", "Lirrin"),
   ])

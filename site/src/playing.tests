@@ -25,38 +25,52 @@ fn visit_game(tab: BrowserTab, sitting: Sitting, moves: List<Move>) -> BrowserTa
 pub const classic = Sitting { ..first_visit, has_favor: false }
 pub const friends = Sitting { ..first_visit, rival: none }
 
-// Opens a classic game for two people, with the coats hanging like this:
+// The hall is the first visit's deal, for two friends, with the coats hanging like this:
 //   Arvenia 19    Galdor 6    Elsmark 9    Borduk 18
 //         Kestany 2    Lirrin 1     Hesper 5    Calmora 14
 //   Fenwald 8     Ixmoor 3    Jorvia 2     Drevia 13
-pub fn open_hall() -> BrowserTab { open_game(Sitting { ..classic, rival: none }) }
-
-// The same game with the favor, after these pins.
-pub fn open_with_favor(pins: [Text] = []) -> BrowserTab {
-  tab = open_game(friends)
+fn open_hall(has_favor: Bool, pins: [Text]) -> BrowserTab {
+  tab = open_game(Sitting { ..friends, has_favor })
   pin(tab, pins)
   tab
 }
 
+pub fn open_classic_hall(pins: [Text] = []) -> BrowserTab { open_hall(false, pins) }
+
+pub fn open_hall_with_favor(pins: [Text] = []) -> BrowserTab { open_hall(true, pins) }
+
 pub fn coat(name: Str) -> Text { css(".peg[aria-label^={name}]") }
 
-// These use the keyboard, since a click might begin a drag, which only a real browser can
-// follow.
+// This uses the keyboard, since a click might begin a drag, which only a real browser can follow.
+// views/presses.tests has the fingers and the mouse.
 pub fn tap(tab: BrowserTab, name: Str) { tab.press_in(coat(name), "enter") }
 
-pub fn pin(tab: BrowserTab, names: [Text]) {
-  for name in names {
-    tab.press_in(coat(name), "enter")
-    tab.press_in(coat(name), "enter")
-  }
+// A pin and a poach are the same two taps, and the coat's ribbon decides which is tried.
+fn tap_twice(tab: BrowserTab, name: Str) {
+  for _ in 0..2 { tap(tab, name) }
 }
 
-pub fn poach(tab: BrowserTab, name: Text) { pin(tab, [name]) }
+pub fn pin(tab: BrowserTab, names: [Text]) {
+  for name in names { tap_twice(tab, name) }
+}
+
+pub fn poach(tab: BrowserTab, name: Str) { tap_twice(tab, name) }
 
 pub fn swap(tab: BrowserTab, first: Str, second: Str) {
-  tab.press_in(coat(first), "enter")
-  tab.press_in(coat(second), "enter")
+  tap(tab, first)
+  tap(tab, second)
 }
+
+// The held coat's name, which is empty if none is held.
+pub fn held(tab: BrowserTab) -> Text { tab.texts(css(".held .name")).join(" and ") }
+
+// This turns the dossier to its Minutes, and leaves it there.
+pub fn minutes(tab: BrowserTab) -> List<Text> {
+  tab.press_in("Minutes", "enter")
+  tab.texts(css(".minutes li"))
+}
+
+pub fn bell(tab: BrowserTab) -> Text { tab.texts(css(".bell")).join(" and ") }
 
 // What a screen reader says of the coat itself. speech.tests has the rest.
 pub fn on_peg(tab: BrowserTab, peg: Int) -> Text {

@@ -1,7 +1,9 @@
-// The figures here are the owner's, or were worked out by a separate program.
+// The figures and counts here were worked out apart from this code, from the hall's plan and its
+// votes. README.md gives the rules, under Leverage and The favor.
 import test_tabs { BrowserTab, css, wait }
 import ./playing {
-  coat, favor_holder, figures, on_peg, open_game, open_with_favor, pin, poach, prompt, swap, tap,
+  bell, coat, favor_holder, figures, friends, minutes, on_peg, open_game, open_hall_with_favor, pin,
+  poach, prompt, swap, tap,
 }
 import ./rules/position { Move }
 import ./rules/rival { Rival }
@@ -15,26 +17,24 @@ fn poached_coats(tab: BrowserTab) -> List<Text> { tab.texts(css(".coat:has(.mark
 
 test "the holder's first tap shows the pressure, and a second poaches" {
   set_time_limit(120s)
-  tab = open_with_favor(pins: ["Calmora", "Borduk", "Arvenia"])
+  tab = open_hall_with_favor(pins: ["Calmora", "Borduk", "Arvenia"])
   tab.click(coat("Calmora"))
   expect prompt(tab)
     == "Rose to move. Pressure 15% against leverage 10%. "
       + "Tap Calmora again to poach it, or a neighbor to swap."
   expect tab.texts(css(".offer")) == ["Swap", "Swap", "Poach", "Swap"]
   tab.click(coat("Calmora"))
-  expect tab.texts(css(".score b")) == ["19", "32"] and tab.texts(css(".bell")) == ["26 moves left"]
+  expect tab.texts(css(".score b")) == ["19", "32"] and bell(tab) == "26 moves left"
   expect figures(tab) == "9% 9% 13% 15% 5% 7% 10% 10% 3% 4% 5% 10%"
-  tab.click("Minutes")
-  expect tab.texts(css(".minutes li")).last() == "Rose poached Calmora, and handed over the favor."
+  expect minutes(tab).last() == "Rose poached Calmora, and handed over the favor."
 }
 
 test "a reload keeps a poach, and Undo lets it be made again" {
-  tab = open_with_favor(pins: ["Calmora", "Borduk", "Arvenia"])
+  tab = open_hall_with_favor(pins: ["Calmora", "Borduk", "Arvenia"])
   for _ in 0..2 {
     poach(tab, "Calmora")
     tab.reload()
-    expect tab.texts(css(".score b")) == ["19", "32"]
-      and tab.texts(css(".bell")) == ["26 moves left"]
+    expect tab.texts(css(".score b")) == ["19", "32"] and bell(tab) == "26 moves left"
     expect favor_holder(tab) == "Gold" and poached_coats(tab) == ["Calmora"]
     tab.click("Undo")
     expect favor_holder(tab) == "Rose" and poached_coats(tab).is_empty()
@@ -43,29 +43,29 @@ test "a reload keeps a poach, and Undo lets it be made again" {
 }
 
 test "a poach without the favor is refused, costs no move and lets go of the coat" {
-  tab = open_with_favor(pins: ["Borduk", "Calmora"])
+  tab = open_hall_with_favor(pins: ["Borduk", "Calmora"])
   tap(tab, "Calmora")
   expect prompt(tab) == "Gold to move. Tap a neighbor to swap it with Calmora."
   expect tab.texts(css(".offer")) == ["Swap", "Swap", "Swap"]
   tap(tab, "Calmora")
   expect prompt(tab) == "Gold to move. You can't poach while the other side holds the favor."
-  expect tab.texts(css(".bell")) == ["28 moves left"]
+  expect bell(tab) == "28 moves left"
   pin(tab, ["Hesper"])
   expect on_peg(tab, 6) == "Hesper, 5 votes, leverage 10%, gold, open to a poach"
 }
 
 test "too little pressure is told at the first tap, and refused in the same figures" {
-  tab = open_with_favor(pins: ["Borduk", "Hesper", "Arvenia"])
+  tab = open_hall_with_favor(pins: ["Borduk", "Hesper", "Arvenia"])
   told = "Rose to move. Pressure 10% against leverage 15%."
   tap(tab, "Borduk")
   expect prompt(tab) == "{told} That's too little to poach. Tap a neighbor to swap it with Borduk."
   tap(tab, "Borduk")
   expect prompt(tab) == "{told} A poach needs more pressure than leverage."
-  expect tab.texts(css(".bell")) == ["27 moves left"]
+  expect bell(tab) == "27 moves left"
 }
 
 test "figures that round in the poacher's favor don't make a poach, and the page says why" {
-  tab = open_with_favor(pins: ["Borduk", "Galdor", "Fenwald", "Elsmark"])
+  tab = open_hall_with_favor(pins: ["Borduk", "Galdor", "Fenwald", "Elsmark"])
   swap(tab, "Borduk", "Elsmark")
   told =
     "Rose to move. Pressure 19% against leverage 18%. The exact counts decide: 766 against 770."
@@ -74,11 +74,11 @@ test "figures that round in the poacher's favor don't make a poach, and the page
   expect not tab.texts(css(".offer")).has("Poach") and open_coats(tab).is_empty()
   tap(tab, "Borduk")
   expect prompt(tab) == "{told} A poach needs more pressure than leverage."
-  expect tab.texts(css(".bell")) == ["25 moves left"]
+  expect bell(tab) == "25 moves left"
 }
 
 test "figures that round against the poacher don't stop a poach, or lose one that was saved" {
-  tab = open_with_favor(pins: ["Hesper", "Calmora", "Fenwald"])
+  tab = open_hall_with_favor(pins: ["Hesper", "Calmora", "Fenwald"])
   tap(tab, "Hesper")
   expect prompt(tab)
     == "Rose to move. Pressure 10% against leverage 10%. The exact counts decide: 421 against 399. "
@@ -87,11 +87,11 @@ test "figures that round against the poacher don't stop a poach, or lose one tha
   tap(tab, "Hesper")
   pin(tab, ["Ixmoor"])
   tab.reload()
-  expect poached_coats(tab) == ["Hesper"] and tab.texts(css(".bell")) == ["25 moves left"]
+  expect poached_coats(tab) == ["Hesper"] and bell(tab) == "25 moves left"
 }
 
 test "equal pressure is refused, and a little more is enough" {
-  tab = open_with_favor(pins: ["Calmora", "Drevia"])
+  tab = open_hall_with_favor(pins: ["Calmora", "Drevia"])
   swap(tab, "Kestany", "Fenwald")
   tap(tab, "Calmora")
   expect prompt(tab)
@@ -110,7 +110,7 @@ test "equal pressure is refused, and a little more is enough" {
 }
 
 test "a poached coat is refused on its new peg, and another can still be poached" {
-  tab = open_with_favor(pins: ["Calmora", "Borduk", "Arvenia"])
+  tab = open_hall_with_favor(pins: ["Calmora", "Borduk", "Arvenia"])
   poach(tab, "Calmora")
   pin(tab, ["Drevia", "Fenwald", "Hesper"])
   swap(tab, "Calmora", "Drevia")
@@ -127,7 +127,7 @@ test "a poached coat is refused on its new peg, and another can still be poached
 }
 
 test "the coats that the holder could poach are marked, on either side's turn" {
-  tab = open_with_favor(pins: ["Borduk", "Elsmark", "Arvenia"])
+  tab = open_hall_with_favor(pins: ["Borduk", "Elsmark", "Arvenia"])
   expect open_coats(tab).is_empty()
   for name in ["Hesper", "Calmora"] {
     pin(tab, [name])
@@ -147,7 +147,7 @@ test "the coats that the holder could poach are marked, on either side's turn" {
 }
 
 test "the game goes on after a poach that joins exactly 50" {
-  tab = open_with_favor(pins: [
+  tab = open_hall_with_favor(pins: [
     "Borduk", "Calmora", "Arvenia", "Drevia", "Galdor", "Hesper", "Fenwald",
   ])
   poach(tab, "Borduk")
@@ -186,7 +186,7 @@ test "a saved game can't have the rival pass up a winning poach" {
 }
 
 test "a hint names a winning poach, and one tap makes it" {
-  tab = open_game(Sitting { ..first_visit, rival: none }, moves: borduk_in_peril + [Move.pin(9)])
+  tab = open_game(friends, moves: borduk_in_peril + [Move.pin(9)])
   tab.click("Hint")
   expect prompt(tab) == "Rose to move. The attendant whispers: poach Borduk."
   tap(tab, "Borduk")
@@ -205,7 +205,7 @@ test "the warning stays while a coat is held, and beside a refusal or a hint" {
 }
 
 test "a side that a poach could still save isn't told that a majority is out of reach" {
-  tab = open_with_favor(pins: ["Arvenia", "Calmora", "Drevia"])
+  tab = open_hall_with_favor(pins: ["Arvenia", "Calmora", "Drevia"])
   expect prompt(tab) == "Rose to move. Pick a coat, to pin, swap or poach it."
   pin(tab, ["Elsmark", "Borduk"])
   expect prompt(tab)
@@ -214,7 +214,7 @@ test "a side that a poach could still save isn't told that a majority is out of 
 
 test "a finger can poach on a phone, and the board stays put as the favor changes hands" {
   set_time_limit(120s)
-  tab = open_with_favor(pins: ["Calmora", "Borduk", "Arvenia"])
+  tab = open_hall_with_favor(pins: ["Calmora", "Borduk", "Arvenia"])
   tab.resize(340, 700)
   before = tab.bounding_box(css(".cloakroom"))
   for _ in 0..2 { tab.tap(coat("Calmora")) }

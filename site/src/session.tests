@@ -1,5 +1,7 @@
 import test_tabs { BrowserTab, css, open_tab, wait }
-import ./playing { classic, coat, on_peg, open_game, open_hall, pin, prompt, swap }
+import ./playing {
+  bell, classic, coat, friends, minutes, on_peg, open_classic_hall, open_game, pin, prompt, swap,
+}
 import ./rules/sitting { first_visit }
 
 with test_tabs
@@ -26,8 +28,7 @@ test "the rival completes a majority that's left open" {
 }
 
 test "a reload keeps the game, and the bar on reversing its last swap" {
-  tab = open_hall()
-  pin(tab, ["Arvenia"])
+  tab = open_classic_hall(pins: ["Arvenia"])
   swap(tab, "Arvenia", "Galdor")
   tab.reload()
   swap(tab, "Arvenia", "Galdor")
@@ -43,7 +44,7 @@ test "a reload while the rival is thinking doesn't cost them their move" {
 }
 
 test "a saved game stops short at a move that breaks a rule" {
-  tab = open_game(Sitting { ..first_visit, rival: none }, moves: [:pin(0), :swap(0, 11), :pin(1)])
+  tab = open_game(friends, moves: [:pin(0), :swap(0, 11), :pin(1)])
   expect tab.texts(css(".coat:has(.ribbon) .name")) == ["Arvenia"]
 }
 
@@ -56,8 +57,7 @@ test "a save that can't be read gives a fresh game" {
 }
 
 test "a tab whose own save is missing or can't be read resumes the latest game" {
-  tab = open_hall()
-  pin(tab, ["Lirrin"])
+  tab = open_classic_hall(pins: ["Lirrin"])
   tab.store(:tab, "tab-game", each(none, some("mothballs")))
   tab.reload()
   expect on_peg(tab, 5) == "Lirrin, 1 vote, leverage 7%, gold"
@@ -83,7 +83,7 @@ test "Undo takes back a move together with the rival's reply" {
   wait(1s)
   tab.click("Undo")
   wait(5s)
-  expect tab.texts(css(".bell")) == ["28 moves left"]
+  expect bell(tab) == "28 moves left"
   expect on_peg(tab, 9) == "Ixmoor, 3 votes, leverage 4%, undecided"
 }
 
@@ -103,11 +103,10 @@ test "a rival's opening move can't be undone" {
 }
 
 test "a hint names the winning move and picks out its coat, and Undo in a replay reopens the game" {
-  tab = open_hall()
-  pin(tab, ["Arvenia", "Fenwald", "Elsmark", "Ixmoor", "Borduk", "Jorvia"])
+  tab = open_classic_hall(pins: ["Arvenia", "Fenwald", "Elsmark", "Ixmoor", "Borduk", "Jorvia"])
   tab.click("Hint")
   expect prompt(tab) == "Gold to move. The attendant whispers: pin Galdor."
-  tab.press_in(coat("Galdor"), "enter")
+  playing.tap(tab, "Galdor")
   expect tab.is_visible(css(".chart")) and not tab.is_visible("Hint")
   tab.type("Replay", "2")
   tab.type("Replay", "7")
@@ -117,7 +116,7 @@ test "a hint names the winning move and picks out its coat, and Undo in a replay
 }
 
 test "following a hint to swap an undecided coat doesn't pin it by accident" {
-  tab = open_hall()
+  tab = open_classic_hall()
   swap(tab, "Arvenia", "Kestany")
   swap(tab, "Arvenia", "Lirrin")
   pin(tab, ["Borduk", "Fenwald", "Calmora", "Ixmoor", "Arvenia"])
@@ -135,12 +134,11 @@ test "taps and Escape neither move for a thinking rival nor hold them up" {
   wait(600ms)
   pin(tab, ["Hesper"])
   swap(tab, "Arvenia", "Galdor")
-  expect tab.is_disabled("Hint") and tab.count(css(".held")) == 0 and tab.count(css(".offer")) == 0
+  expect tab.is_disabled("Hint") and playing.held(tab) == "" and tab.count(css(".offer")) == 0
   tab.press("escape")
-  expect tab.texts(css(".bell")) == ["29 moves left"]
+  expect bell(tab) == "29 moves left"
   wait(400ms)
-  tab.click("Minutes")
-  expect tab.texts(css(".minutes li")) == ["You pinned Borduk.", "The Intern pinned Elsmark."]
+  expect minutes(tab) == ["You pinned Borduk.", "The Intern pinned Elsmark."]
 }
 
 test "every rival plays the last move before the bell" {
@@ -160,10 +158,10 @@ test "a reload keeps a rival's reply, an Undo and a new game" {
   pin(tab, ["Lirrin"])
   wait(1s)
   tab.reload()
-  expect tab.texts(css(".bell")) == ["28 moves left"]
+  expect bell(tab) == "28 moves left"
   tab.click("Undo")
   tab.reload()
-  expect tab.texts(css(".bell")) == ["30 moves left"]
+  expect bell(tab) == "30 moves left"
   tab.click("Puzzles")
   tab.click(css("strong", text: "Two Doors"))
   tab.reload()
@@ -171,20 +169,21 @@ test "a reload keeps a rival's reply, an Undo and a new game" {
 }
 
 test "Undo from the middle of a replay takes back only the last move, and shows where that leaves it" {
-  tab = open_hall()
-  pin(tab, ["Arvenia", "Fenwald", "Elsmark", "Ixmoor", "Borduk", "Jorvia", "Galdor"])
+  tab = open_classic_hall(pins: [
+    "Arvenia", "Fenwald", "Elsmark", "Ixmoor", "Borduk", "Jorvia", "Galdor",
+  ])
   tab.type("Replay", "2")
   tab.click("Undo")
-  expect tab.count(css(".coat .ribbon")) == 6 and tab.texts(css(".bell")) == ["24 moves left"]
+  expect tab.count(css(".coat .ribbon")) == 6 and bell(tab) == "24 moves left"
 }
 
 test "a reload keeps a tab's game, though another tab has opened a puzzle" {
-  first = open_hall()
+  first = open_classic_hall()
   pin(first, ["Lirrin", "Drevia", "Hesper"])
   second = open_game(for_puzzle(:two_doors))
   pin(second, ["Calmora"])
   first.reload()
-  expect first.texts(css(".bell")) == ["27 moves left"]
+  expect bell(first) == "27 moves left"
 }
 
 type Errand = look | move | undo | puzzle
@@ -206,7 +205,7 @@ fn pegs(tab: BrowserTab) -> List<Text> { List.filled_by(12, peg => on_peg(tab, p
 
 test "whatever two tabs do, a reload changes neither, and a new tab resumes the one that changed last" {
   set_time_limit(120s)
-  first = open_game(Sitting { ..first_visit, rival: none }, moves: [:pin(0)])
+  first = open_game(friends, moves: [:pin(0)])
   second = open_tab("/")
   run(first, each(Errand.look, :move, :undo, :puzzle), "Lirrin")
   run(second, each(Errand.move, :undo, :puzzle), "Drevia")

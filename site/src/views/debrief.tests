@@ -1,12 +1,12 @@
 // The shares here were worked out by a separate program, from the hall's plan and its votes.
 import test_tabs { BrowserTab, css, role, wait }
-import ../playing { coat, on_peg, open_hall, open_with_favor, pin, prompt, swap }
+import ../playing { coat, on_peg, open_classic_hall, open_hall_with_favor, pin, prompt, swap }
 
 with test_tabs
 
 // Gold wins with 59 votes, after Rose has moved Lirrin out of the middle.
 fn finished_game() -> BrowserTab {
-  tab = open_hall()
+  tab = open_classic_hall()
   tab.click("Minutes")
   pin(tab, ["Borduk"])
   swap(tab, "Lirrin", "Galdor")
@@ -69,7 +69,7 @@ test "the keyboard can bring up a row's count of coalitions" {
 }
 
 test "a swap that joins up the other side's majority wins it for them, and names their kingmaker" {
-  tab = open_with_favor(pins: [
+  tab = open_hall_with_favor(pins: [
     "Arvenia", "Fenwald", "Elsmark", "Ixmoor", "Borduk", "Jorvia", "Hesper",
   ])
   swap(tab, "Arvenia", "Galdor")

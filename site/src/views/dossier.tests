@@ -1,11 +1,11 @@
 // The counts here were worked out by a separate program, from the hall's plan and its votes.
 import test_tabs { css }
-import ../playing { open_hall, open_with_favor, pin, swap }
+import ../playing { minutes, open_classic_hall, open_hall_with_favor, pin, swap }
 
 with test_tabs
 
 test "the table ranks the delegations by the coalitions that they tip" {
-  tab = open_hall()
+  tab = open_classic_hall()
   expect tab.texts(css("td:nth-child(1)")).join(" ")
     == "Borduk Elsmark Calmora Drevia Hesper Arvenia Galdor Lirrin Jorvia Kestany Ixmoor Fenwald"
   expect tab.texts(css("td:nth-child(2)")).join(" ") == "18 9 14 13 5 19 6 1 2 2 3 8"
@@ -14,7 +14,7 @@ test "the table ranks the delegations by the coalitions that they tip" {
 }
 
 test "a swap changes the table, and the gauges under the coats" {
-  tab = open_hall()
+  tab = open_classic_hall()
   swap(tab, "Lirrin", "Galdor")
   expect tab.texts(css("td:nth-child(3)")).join(" ")
     == "625 487 445 433 425 419 363 233 229 213 167 133"
@@ -26,23 +26,22 @@ test "a swap changes the table, and the gauges under the coats" {
 }
 
 test "the minutes list who did what" {
-  tab = open_hall()
+  tab = open_classic_hall()
   tab.click("Minutes")
   expect tab.is_visible("Nobody has touched a coat yet.")
   pin(tab, ["Lirrin"])
   swap(tab, "Lirrin", "Galdor")
-  expect tab.texts(css(".minutes li")) == ["Gold pinned Lirrin.", "Rose swapped Lirrin and Galdor."]
+  expect minutes(tab) == ["Gold pinned Lirrin.", "Rose swapped Lirrin and Galdor."]
 }
 
 test "the table shows whose ribbon each delegation wears" {
-  tab = open_hall()
-  pin(tab, ["Lirrin", "Galdor"])
+  tab = open_classic_hall(pins: ["Lirrin", "Galdor"])
   expect tab.texts(css("td:has(.side-gold)")) == ["Lirrin"]
   expect tab.texts(css("td:has(.side-rose)")) == ["Galdor"]
 }
 
 test "a table that's sorted by votes stays so after a swap, with the new counts" {
-  tab = open_with_favor()
+  tab = open_hall_with_favor()
   tab.click("Votes")
   swap(tab, "Lirrin", "Galdor")
   expect tab.texts(css("td:nth-child(2)")).join(" ") == "1 2 2 3 5 6 8 9 13 14 18 19"

@@ -1,6 +1,9 @@
-// The figures for the hall are the owner's. A separate program worked out those for the puzzles.
+// The figures here were worked out apart from this code, from each room's plan and its votes.
+// README.md gives the rule, under Leverage.
 import test_tabs { BrowserTab, css, wait }
-import ../playing { figures, on_peg, open_game, open_hall, open_with_favor, pin, prompt, swap, tap }
+import ../playing {
+  figures, on_peg, open_classic_hall, open_game, open_hall_with_favor, pin, prompt, swap, tap,
+}
 import ../rules/sitting { for_puzzle }
 
 with test_tabs
@@ -8,13 +11,13 @@ with test_tabs
 const at_the_start = "9% 9% 13% 15% 5% 7% 10% 10% 3% 4% 5% 10%"
 
 test "each coat shows its share of the leverage, in a classic game too, and the table its count" {
-  tab = if each(true, false) { open_with_favor() } else { open_hall() }
+  tab = if each(true, false) { open_hall_with_favor() } else { open_classic_hall() }
   expect figures(tab) == at_the_start
   expect tab.texts(css("tbody tr")).first() == "Borduk 18 609"
 }
 
 test "the figures follow a swap and Undo, and needn't add up to 100" {
-  tab = open_with_favor()
+  tab = open_hall_with_favor()
   swap(tab, "Kestany", "Fenwald")
   expect figures(tab) == "9% 9% 12% 15% 7% 7% 10% 10% 1% 4% 5% 10%"
   tab.click("Undo")
@@ -22,7 +25,7 @@ test "the figures follow a swap and Undo, and needn't add up to 100" {
 }
 
 test "the figures outlast the game, and follow the replay" {
-  tab = open_with_favor()
+  tab = open_hall_with_favor()
   swap(tab, "Arvenia", "Kestany")
   pin(tab, ["Arvenia", "Fenwald", "Galdor", "Ixmoor", "Elsmark", "Jorvia", "Borduk"])
   expect prompt(tab).starts_with("Rose carried the vote. 52 votes in one bloc")
@@ -32,7 +35,7 @@ test "the figures outlast the game, and follow the replay" {
 }
 
 test "a screen reader hears each coat's figure, apart from its votes" {
-  tab = open_with_favor()
+  tab = open_hall_with_favor()
   expect on_peg(tab, 4) == "Kestany, 2 votes, leverage 5%, undecided"
   swap(tab, "Kestany", "Fenwald")
   expect on_peg(tab, 8) == "Kestany, 2 votes, leverage 1%, undecided"
@@ -47,7 +50,7 @@ test "a puzzle has figures, with the favor or without" {
 }
 
 test "How to play explains the figures, how to add them up, and what settles a close call" {
-  tab = open_hall()
+  tab = open_classic_hall()
   tab.click("How to play")
   for words in [
     "share of all twelve coats' leverage",
@@ -84,7 +87,7 @@ test "the figures are big enough to read, and clear of all that's on the coats, 
 
 test "a held coat stays off its own name and figure as it sways" {
   set_time_limit(120s)
-  tab = open_with_favor(pins: ["Borduk", "Elsmark", "Arvenia", "Hesper", "Calmora"])
+  tab = open_hall_with_favor(pins: ["Borduk", "Elsmark", "Arvenia", "Hesper", "Calmora"])
   tab.resize(each(340, 1280), 800)
   tap(tab, "Borduk")
   for _ in 0..4 {

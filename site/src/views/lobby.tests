@@ -1,5 +1,7 @@
 import test_tabs { BrowserTab, css, open_blank_tab, open_tab, wait }
-import ../playing { classic, favor_holder, on_peg, open_game, open_hall, pin, poach, prompt }
+import ../playing {
+  bell, classic, favor_holder, friends, on_peg, open_classic_hall, open_game, pin, poach, prompt,
+}
 import ../rules/position { Move }
 import ../rules/sitting { Sitting, first_visit, for_puzzle }
 
@@ -13,8 +15,7 @@ const favor_switch = "Play with the favor, which lets its holder poach a coat"
 fn choose(tab: BrowserTab, title: Str) { tab.click(css(".choice strong", text: title)) }
 
 test "the lobby starts the summit that was chosen, and the rival can open it" {
-  tab = open_hall()
-  pin(tab, ["Lirrin"])
+  tab = open_classic_hall(pins: ["Lirrin"])
   tab.click("New summit")
   choose(tab, "The Alpine Standoff")
   choose(tab, "The Baroness")
@@ -25,12 +26,11 @@ test "the lobby starts the summit that was chosen, and the rival can open it" {
   expect prompt(tab) == "The Baroness is counting heads… The delegates hung up their coats."
   expect tab.texts(css(".ticket")).join(" ") == "35 35 9 6 5 3 2 1 1 1 1 1"
   wait(5s)
-  expect tab.texts(css(".bell")) == ["29 moves left"] and tab.count(css(".coat .side-gold")) == 0
+  expect bell(tab) == "29 moves left" and tab.count(css(".coat .side-gold")) == 0
 }
 
 test "leaving the lobby leaves the game alone" {
-  tab = open_hall()
-  pin(tab, ["Lirrin"])
+  tab = open_classic_hall(pins: ["Lirrin"])
   tab.click("New summit")
   choose(tab, "The Night Ferry Talks")
   tab.click("Cancel")
@@ -44,7 +44,7 @@ test "a rival who was thinking doesn't move in the next summit" {
   tab.click("Hang up the coats")
   tab.click("Walk out")
   wait(5s)
-  expect tab.texts(css(".bell")) == ["30 moves left"]
+  expect bell(tab) == "30 moves left"
 }
 
 test "the quickest win is remembered, for that summit and rival alone" {
@@ -68,7 +68,7 @@ test "a loss earns nothing" {
 }
 
 test "friends who play again take turns to open" {
-  tab = open_game(Sitting { ..first_visit, rival: none }, moves: nearly_won)
+  tab = open_game(friends, moves: nearly_won)
   pin(tab, ["Galdor"])
   tab.click("Play again")
   expect prompt(tab) == "Rose to move. Pick a coat, to pin it or swap it."
@@ -85,7 +85,7 @@ test "a quicker win replaces the record, which outlasts a reload" {
 }
 
 test "beating a friend earns nothing" {
-  tab = open_game(Sitting { ..first_visit, rival: none }, moves: nearly_won)
+  tab = open_game(friends, moves: nearly_won)
   pin(tab, ["Galdor"])
   expect prompt(tab).starts_with("Gold carried the vote.")
   tab.click("New summit")
@@ -93,7 +93,7 @@ test "beating a friend earns nothing" {
 }
 
 test "a rematch between friends doesn't give the first move to the next rival" {
-  tab = open_game(Sitting { ..first_visit, rival: none }, moves: nearly_won + [Move.pin(1)])
+  tab = open_game(friends, moves: nearly_won + [Move.pin(1)])
   tab.click("Play again")
   tab.click("New summit")
   choose(tab, "The Baroness")
@@ -106,8 +106,8 @@ test "whatever was played last, the lobby gives away the first move only if you 
   (sitting, was_given) = each(
     (first_visit, false),
     (Sitting { ..first_visit, opener: :rose }, true),
-    (Sitting { ..first_visit, rival: none }, false),
-    (Sitting { ..first_visit, rival: none, opener: :rose }, false),
+    (friends, false),
+    (Sitting { ..friends, opener: :rose }, false),
     (for_puzzle(:two_doors), false),
   )
   tab = open_game(sitting)
@@ -125,7 +125,7 @@ test "someone who won't walk out keeps their summit, with the reply that came me
   if each(true, false) { tab.click("Keep playing") } else { tab.press("escape") }
   expect tab.is_focused("New summit")
   tab.reload()
-  expect tab.texts(css(".bell")) == ["28 moves left"]
+  expect bell(tab) == "28 moves left"
 }
 
 test "a first visit has the favor, which starts with whoever moves second" {
@@ -169,7 +169,7 @@ test "playing again keeps the way of playing" {
   (sitting, holder) = each((first_visit, "The Attaché"), (classic, ""))
   tab = open_game(sitting, moves: nearly_won + [Move.pin(1)])
   tab.click("Play again")
-  expect favor_holder(tab) == holder and tab.texts(css(".bell")) == ["30 moves left"]
+  expect favor_holder(tab) == holder and bell(tab) == "30 moves left"
 }
 
 test "each way of playing has its own quickest win" {

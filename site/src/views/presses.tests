@@ -2,7 +2,8 @@
 import random
 import test_tabs { BoundingBox, BrowserTab, css, wait }
 import ../playing {
-  coat, favor_holder, friends, on_peg, open_game, open_phone, pin, prompt, swap, tap,
+  bell, coat, favor_holder, friends, held, minutes, on_peg, open_hall_with_favor, open_phone, pin,
+  prompt, swap, tap,
 }
 import ../rules/board { Board }
 import ../rules/group { Peg, all_pegs }
@@ -49,13 +50,6 @@ fn top_of_label(tab: BrowserTab, name: Str, across: F64) -> Point {
   Point { x: box.x + box.width / 2.0 + across, y: box.y + 2.0 }
 }
 
-fn held(tab: BrowserTab) -> Text { tab.texts(css(".held .name")).join(" and ") }
-
-fn minutes(tab: BrowserTab) -> List<Text> {
-  tab.press_in("Minutes", "enter")
-  tab.texts(css(".minutes li"))
-}
-
 test "a slow tap on the top of Poach poaches" {
   set_time_limit(120s)
   tab = open_phone(friends)
@@ -85,7 +79,7 @@ test "a slow tap on the top of Pin solves The Missing Handshake" {
 
 test "a mouse that slips along the top of Pin pins" {
   set_time_limit(120s)
-  tab = open_game(friends)
+  tab = open_hall_with_favor()
   tap(tab, "Lirrin")
   press(tab, :mouse, [top_of_label(tab, "Lirrin", 10.0), top_of_label(tab, "Lirrin", 16.0)])
   expect minutes(tab) == ["Gold pinned Lirrin."]
@@ -162,12 +156,12 @@ test "a finger that slips over a coat's side picks it out, where a real drag swa
   tab = open_phone(friends)
   slip(tab, "Lirrin", 1.0)
   expect prompt(tab) == "Gold to move. Tap Lirrin again to pin it, or a neighbor to swap."
-  expect held(tab) == "Lirrin" and tab.texts(css(".bell")) == ["30 moves left"]
+  expect held(tab) == "Lirrin" and bell(tab) == "30 moves left"
   press(tab, :resting_finger, [middle(tab, "Lirrin"), middle(tab, "Hesper")])
   expect held(tab) == ""
   slip(tab, "Hesper", 1.0)
   expect minutes(tab) == ["Gold swapped Lirrin and Hesper."]
-  expect held(tab) == "Hesper" and tab.texts(css(".bell")) == ["29 moves left"]
+  expect held(tab) == "Hesper" and bell(tab) == "29 moves left"
 }
 
 test "a finger that slips toward the coat that it was just swapped with doesn't poach" {
@@ -176,7 +170,7 @@ test "a finger that slips toward the coat that it was just swapped with doesn't 
   set_up_poach_after_swap(tab)
   slip(tab, "Calmora", -1.0)
   expect prompt(tab).starts_with("Rose to move. Pressure 15% against leverage 10%.")
-  expect held(tab) == "Calmora" and tab.texts(css(".bell")) == ["23 moves left"]
+  expect held(tab) == "Calmora" and bell(tab) == "23 moves left"
   expect on_peg(tab, 7) == "Calmora, 14 votes, leverage 10%, gold, open to a poach"
 }
 
@@ -245,7 +239,7 @@ fn inside_right_side(tab: BrowserTab, name: Str) -> Point {
 
 test "a press that has left its coat is a tap at 10 pixels, and a drag beyond them" {
   set_time_limit(120s)
-  tab = open_game(friends)
+  tab = open_hall_with_favor()
   start = inside_right_side(tab, "Lirrin")
   press(tab, :mouse, [start, Point { x: start.x + 6.0, y: start.y + 8.0 }])
   expect held(tab) == "Lirrin" and minutes(tab) == []
@@ -324,7 +318,7 @@ test "a drag that's interrupted makes no move, and the next tap works" {
   press_down(tab, :resting_finger, [middle(tab, "Lirrin"), middle(tab, "Hesper")])
   expect held(tab) == "Lirrin"
   tab.cancel_touch()
-  expect held(tab) == "" and tab.texts(css(".bell")) == ["30 moves left"]
+  expect held(tab) == "" and bell(tab) == "30 moves left"
   tab.tap(coat("Drevia"))
   expect held(tab) == "Drevia"
 }
@@ -335,24 +329,23 @@ test "a second touch that's interrupted at once leaves the coat held, and doesn'
   tab.tap(coat("Lirrin"))
   press_down(tab, :brisk_finger, [middle(tab, "Lirrin")])
   tab.cancel_touch()
-  expect held(tab) == "Lirrin" and tab.texts(css(".bell")) == ["30 moves left"]
+  expect held(tab) == "Lirrin" and bell(tab) == "30 moves left"
   expect on_peg(tab, 5) == "Lirrin, 1 vote, leverage 7%, undecided"
 }
 
 test "a right click neither pins nor swaps" {
   set_time_limit(120s)
-  tab = open_game(friends)
+  tab = open_hall_with_favor()
   tab.click(coat("Lirrin"))
   tab.right_click(coat("Lirrin"))
   tab.right_click(coat("Hesper"))
-  expect held(tab) == "Lirrin" and tab.texts(css(".bell")) == ["30 moves left"]
+  expect held(tab) == "Lirrin" and bell(tab) == "30 moves left"
   expect on_peg(tab, 5) == "Lirrin, 1 vote, leverage 7%, undecided"
 }
 
 test "dragging a coat that's open to a poach swaps it, and doesn't poach it" {
   set_time_limit(120s)
-  tab = open_game(friends)
-  pin(tab, ["Calmora", "Borduk", "Arvenia"])
+  tab = open_hall_with_favor(pins: ["Calmora", "Borduk", "Arvenia"])
   expect on_peg(tab, 7) == "Calmora, 14 votes, leverage 10%, gold, open to a poach"
   tab.drag(coat("Calmora"), coat("Borduk"))
   expect minutes(tab)[3..] == ["Rose swapped Calmora and Borduk."]

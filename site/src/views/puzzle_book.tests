@@ -1,5 +1,5 @@
 import test_tabs { css, open_tab, wait }
-import ../playing { favor_holder, open_game, open_hall, pin, poach, prompt, swap }
+import ../playing { bell, favor_holder, open_classic_hall, open_game, pin, poach, prompt, swap }
 import ../rules/sitting
 
 with test_tabs
@@ -33,17 +33,15 @@ test "the baroness defends a puzzle, whose challenge counts down" {
 }
 
 test "a click on a puzzle doesn't throw away a summit that's under way" {
-  tab = open_hall()
-  pin(tab, ["Lirrin", "Drevia", "Hesper"])
+  tab = open_classic_hall(pins: ["Lirrin", "Drevia", "Hesper"])
   tab.click("Puzzles")
   tab.click(css("strong", text: "Two Doors"))
   tab.reload()
-  expect tab.texts(css(".bell")) == ["27 moves left"]
+  expect bell(tab) == "27 moves left"
 }
 
 test "someone who walks out of a summit gets their puzzle, and can leave that unasked" {
-  tab = open_hall()
-  pin(tab, ["Lirrin"])
+  tab = open_classic_hall(pins: ["Lirrin"])
   tab.click("Puzzles")
   tab.click(css("strong", text: "Two Doors"))
   tab.click("Walk out")

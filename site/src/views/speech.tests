@@ -1,6 +1,6 @@
 // What a screen reader is told of each coat's neighbors and its label.
 import test_tabs { BrowserTab, css }
-import ../playing { coat, open_game, open_with_favor, pin, swap, tap }
+import ../playing { coat, open_game, open_hall_with_favor, pin, swap, tap }
 import ../rules/helpers { pairs_by_hand }
 import ../rules/sitting { Sitting }
 import ../rules/summit { Summit }
@@ -13,7 +13,7 @@ fn surroundings(tab: BrowserTab, name: Str) -> Text {
 }
 
 test "a screen reader names a coat's neighbors, and then its label while a coat is held" {
-  tab = open_with_favor()
+  tab = open_hall_with_favor()
   expect tab.name_of(coat("Arvenia"))
     == "Arvenia, 19 votes, leverage 9%, undecided. Neighbors: Galdor and Kestany."
   expect surroundings(tab, "Lirrin")
@@ -65,7 +65,7 @@ test "in every room, a screen reader gives just the neighbors and labels that ar
 }
 
 test "a screen reader gives a poach's label after the coat's mark and neighbors" {
-  tab = open_with_favor(pins: ["Calmora", "Borduk", "Arvenia"])
+  tab = open_hall_with_favor(pins: ["Calmora", "Borduk", "Arvenia"])
   tap(tab, "Calmora")
   expect tab.name_of(coat("Calmora"))
     == "Calmora, 14 votes, leverage 10%, gold, open to a poach. "
@@ -73,7 +73,7 @@ test "a screen reader gives a poach's label after the coat's mark and neighbors"
 }
 
 test "the neighbors follow the replay" {
-  tab = open_with_favor()
+  tab = open_hall_with_favor()
   swap(tab, "Arvenia", "Kestany")
   pin(tab, ["Arvenia", "Fenwald", "Galdor", "Ixmoor", "Elsmark", "Jorvia", "Borduk"])
   expect surroundings(tab, "Kestany") == "Neighbors: Galdor and Arvenia."

@@ -1,6 +1,6 @@
 // Players read who's connected from the lines, so these follow each line to the pegs at its ends.
 import test_tabs { BrowserTab, css }
-import ../playing { open_game, open_hall, pin, swap }
+import ../playing { open_classic_hall, open_game, swap }
 import ../rules/helpers { pairs_by_hand }
 import ../rules/sitting { Sitting }
 
@@ -76,8 +76,9 @@ test "every room is drawn to its plan, with a dotted line between neighbors and 
 
 test "a side's color lies under its coats and joins those that are neighbors, wherever they move" {
   set_time_limit(120s)
-  tab = open_hall()
-  pin(tab, ["Arvenia", "Hesper", "Galdor", "Jorvia", "Kestany", "Ixmoor", "Calmora", "Elsmark"])
+  tab = open_classic_hall(pins: [
+    "Arvenia", "Hesper", "Galdor", "Jorvia", "Kestany", "Ixmoor", "Calmora", "Elsmark",
+  ])
   expect pools(tab, gold) == "0 1 4 7" and lines(tab, gold) == "0-1 0-4 1-4"
   expect pools(tab, rose) == "2 6 9 10" and lines(tab, rose) == "2-6 6-10 9-10"
   swap(tab, "Galdor", "Elsmark")
@@ -88,8 +89,9 @@ test "a side's color lies under its coats and joins those that are neighbors, wh
 
 test "the replay takes the colors back too" {
   set_time_limit(120s)
-  tab = open_hall()
-  pin(tab, ["Arvenia", "Fenwald", "Elsmark", "Ixmoor", "Borduk", "Jorvia", "Galdor"])
+  tab = open_classic_hall(pins: [
+    "Arvenia", "Fenwald", "Elsmark", "Ixmoor", "Borduk", "Jorvia", "Galdor",
+  ])
   expect lines(tab, gold) == "0-1 1-2 2-3" and lines(tab, rose) == "8-9 9-10"
   tab.type("Replay", "5")
   expect lines(tab, gold) == "2-3" and lines(tab, rose) == "8-9"
