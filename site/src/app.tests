@@ -1,5 +1,6 @@
 import test_tabs { css, open_blank_tab, open_tab, wait }
-import ./playing { bell, coat, held, on_peg, open_classic_hall, pin, prompt, swap, tap }
+import ./playing { bell, coat, held, names_on, on_peg, open_classic_hall, pin, prompt, swap, tap }
+import ./rules/helpers { nearly_won }
 
 with test_tabs
 
@@ -160,9 +161,7 @@ test "exactly half the votes is enough to shut the other side out" {
 test "Tab reaches every tooltip, during a game and after it" {
   set_time_limit(120s)
   tab = open_classic_hall()
-  pin(tab, [
-    "Arvenia", "Fenwald", "Elsmark", "Ixmoor", "Borduk", "Jorvia", each("Galdor", "Lirrin"),
-  ])
+  pin(tab, names_on(nearly_won) + [each("Galdor", "Lirrin")])
   var reached = Set<Text?>()
   tab.focus("How to play")
   for _ in 0..tab.count(css("button, input, [tabindex]")) {

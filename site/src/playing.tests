@@ -1,9 +1,11 @@
 // Steps that the page tests share.
 import json
 import test_tabs { BrowserTab, css, open_blank_tab }
+import ./rules/group { Peg }
 import ./rules/position { Move }
 import ./rules/sitting { Sitting, first_visit }
 import ./saving { SavedGame }
+import ./words
 
 pub fn open_game(sitting: Sitting, moves: List<Move> = []) -> BrowserTab {
   visit_game(open_blank_tab(), sitting, moves)
@@ -38,6 +40,12 @@ fn open_hall(has_favor: Bool, pins: [Text]) -> BrowserTab {
 pub fn open_classic_hall(pins: [Text] = []) -> BrowserTab { open_hall(false, pins) }
 
 pub fn open_hall_with_favor(pins: [Text] = []) -> BrowserTab { open_hall(true, pins) }
+
+// The coats that start on these pegs in the hall, for a test that taps its way through an opening.
+pub fn names_on(pegs: [Peg]) -> List<Text> {
+  rack = friends.start().rack
+  pegs.map(peg => words.name_at(rack, peg))
+}
 
 pub fn coat(name: Str) -> Text { css(".peg[aria-label^={name}]") }
 

@@ -5,7 +5,7 @@ import ./playing {
   bell, coat, favor_holder, figures, friends, minutes, on_peg, open_game, open_hall_with_favor, pin,
   poach, prompt, swap, tap,
 }
-import ./rules/position { Move }
+import ./rules/helpers { borduk_in_peril, ixmoor, kestany, pinning }
 import ./rules/rival { Rival }
 import ./rules/sitting { Sitting, first_visit }
 
@@ -154,15 +154,10 @@ test "the game goes on after a poach that joins exactly 50" {
   expect tab.texts(css(".score b")) == ["25", "50"] and prompt(tab).starts_with("Gold to move.")
 }
 
-// After these, Rose would win by poaching Borduk.
-const borduk_in_peril: List<Move> = [
-  :pin(3), :pin(7), :pin(0), :pin(11), :pin(1), :pin(6), :pin(8), :pin(2),
-]
-
 test "every rival wins by a poach, which the chart marks and the replay takes back" {
   tab = open_game(
     Sitting { ..first_visit, rival: each(Rival.intern, :attache, :baroness) },
-    moves: borduk_in_peril,
+    moves: pinning(borduk_in_peril),
   )
   rival = favor_holder(tab)
   expect prompt(tab) == "Your move. Careful: the other side is one move from a majority."
@@ -179,14 +174,14 @@ test "every rival wins by a poach, which the chart marks and the replay takes ba
 }
 
 test "a saved game can't have the rival pass up a winning poach" {
-  tab = open_game(first_visit, moves: borduk_in_peril + [Move.pin(9), Move.pin(4)])
+  tab = open_game(first_visit, moves: pinning(borduk_in_peril + [ixmoor, kestany]))
   wait(1s)
   expect poached_coats(tab) == ["Borduk"]
     and on_peg(tab, 4) == "Kestany, 2 votes, leverage 5%, undecided"
 }
 
 test "a hint names a winning poach, and one tap makes it" {
-  tab = open_game(friends, moves: borduk_in_peril + [Move.pin(9)])
+  tab = open_game(friends, moves: pinning(borduk_in_peril + [ixmoor]))
   tab.click("Hint")
   expect prompt(tab) == "Rose to move. The attendant whispers: poach Borduk."
   tap(tab, "Borduk")
@@ -194,7 +189,7 @@ test "a hint names a winning poach, and one tap makes it" {
 }
 
 test "the warning stays while a coat is held, and beside a refusal or a hint" {
-  tab = open_game(first_visit, moves: borduk_in_peril)
+  tab = open_game(first_visit, moves: pinning(borduk_in_peril))
   warned = "Your move. Careful: the other side is one move from a majority."
   tap(tab, "Ixmoor")
   expect prompt(tab) == "{warned} Tap Ixmoor again to pin it, or a neighbor to swap."

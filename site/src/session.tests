@@ -1,6 +1,10 @@
 import test_tabs { BrowserTab, css, open_tab, wait }
 import ./playing {
-  bell, classic, coat, friends, minutes, on_peg, open_classic_hall, open_game, pin, prompt, swap,
+  bell, classic, coat, friends, minutes, names_on, on_peg, open_classic_hall, open_game, pin,
+  prompt, swap,
+}
+import ./rules/helpers {
+  arvenia, borduk, drevia, elsmark, fenwald, ixmoor, jorvia, kestany, nearly_won, pinning,
 }
 import ./rules/sitting { first_visit }
 
@@ -18,9 +22,11 @@ test "the rival replies once, and the board is locked while they think" {
   expect tab.is_enabled(coat("Hesper"))
 }
 
+// After these pins, Rose has Arvenia, Elsmark and Borduk, and only Galdor would join them up.
+const nearly_lost: List<Peg> = [fenwald, arvenia, ixmoor, elsmark, jorvia, borduk]
+
 test "the rival completes a majority that's left open" {
-  // Rose has Arvenia, Elsmark and Borduk, and only Galdor would join them up.
-  tab = open_game(first_visit, moves: [:pin(8), :pin(0), :pin(9), :pin(2), :pin(10), :pin(3)])
+  tab = open_game(first_visit, moves: pinning(nearly_lost))
   pin(tab, ["Drevia"])
   wait(1s)
   expect on_peg(tab, 1) == "Galdor, 6 votes, leverage 9%, rose"
@@ -103,7 +109,7 @@ test "a rival's opening move can't be undone" {
 }
 
 test "a hint names the winning move and picks out its coat, and Undo in a replay reopens the game" {
-  tab = open_classic_hall(pins: ["Arvenia", "Fenwald", "Elsmark", "Ixmoor", "Borduk", "Jorvia"])
+  tab = open_classic_hall(pins: names_on(nearly_won))
   tab.click("Hint")
   expect prompt(tab) == "Gold to move. The attendant whispers: pin Galdor."
   playing.tap(tab, "Galdor")
@@ -169,9 +175,7 @@ test "a reload keeps a rival's reply, an Undo and a new game" {
 }
 
 test "Undo from the middle of a replay takes back only the last move, and shows where that leaves it" {
-  tab = open_classic_hall(pins: [
-    "Arvenia", "Fenwald", "Elsmark", "Ixmoor", "Borduk", "Jorvia", "Galdor",
-  ])
+  tab = open_classic_hall(pins: names_on(nearly_won) + ["Galdor"])
   tab.type("Replay", "2")
   tab.click("Undo")
   expect tab.count(css(".coat .ribbon")) == 6 and bell(tab) == "24 moves left"
@@ -220,9 +224,7 @@ test "whatever two tabs do, a reload changes neither, and a new tab resumes the 
 
 test "a saved game can't have the rival pass up a majority" {
   // Rose's last move pins Kestany, where Galdor would have won.
-  tab = open_game(first_visit, moves: [
-    :pin(8), :pin(0), :pin(9), :pin(2), :pin(10), :pin(3), :pin(11), :pin(4),
-  ])
+  tab = open_game(first_visit, moves: pinning(nearly_lost + [drevia, kestany]))
   wait(1s)
   expect on_peg(tab, 1) == "Galdor, 6 votes, leverage 9%, rose"
   expect on_peg(tab, 4) == "Kestany, 2 votes, leverage 5%, undecided"

@@ -1,4 +1,5 @@
-// Racks to test with, and slow, plain versions of the rules that share no code with the real ones.
+// Racks and openings to test with, and slow, plain versions of the rules that share no code with
+// the real ones.
 import random
 import ./delegation { Delegation }
 import ./group { Peg }
@@ -12,6 +13,10 @@ import ./summit { Summit }
 //    4 5 6 7
 //   8 9 10 11
 pub const hall: List<Text> = ["o o o o", " o o o o", "o o o o"]
+
+// The first two pegs hold exactly half the votes, and the third holds the one that makes a
+// majority.
+pub const lopsided_votes: List<u8> = [30, 20, 1, 9, 5, 5, 5, 5, 5, 5, 5, 5]
 
 table ribbon_for(mark: u8) -> Side? {
   'G'  => :gold
@@ -46,6 +51,37 @@ pub fn play(position: Position, move: Move) -> Position {
   if not position.allows(move) { panic("the test made a move that isn't allowed") }
   position.after(move)
 }
+
+// The pegs that the coats start on in the first visit's deal.
+pub const arvenia = 0
+pub const galdor = 1
+pub const elsmark = 2
+pub const borduk = 3
+pub const kestany = 4
+pub const lirrin = 5
+pub const hesper = 6
+pub const calmora = 7
+pub const fenwald = 8
+pub const ixmoor = 9
+pub const jorvia = 10
+pub const drevia = 11
+
+// After these pins, whoever opened can win by pinning Galdor.
+pub const nearly_won: List<Peg> = [arvenia, fenwald, elsmark, ixmoor, borduk, jorvia]
+
+// After these pins it's Gold's turn, and Rose threatens to win by poaching Borduk.
+pub const borduk_in_peril: List<Peg> = [
+  borduk,
+  calmora,
+  arvenia,
+  drevia,
+  galdor,
+  hesper,
+  fenwald,
+  elsmark,
+]
+
+pub fn pinning(pegs: [Peg]) -> List<Move> { pegs.map(peg => Move.pin(peg)) }
 
 // The first visit's deal, once the sides have taken turns to pin these pegs.
 pub fn after_pins(pegs: [Peg], moves_left: Size = 30, favor: Side? = :rose) -> Position {

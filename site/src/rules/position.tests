@@ -1,9 +1,10 @@
-import ./helpers { after_pins, hall_neighbors, midgame, play, rack_of }
-
-const votes: List<u8> = [30, 20, 1, 9, 5, 5, 5, 5, 5, 5, 5, 5]
+import ./helpers {
+  after_pins, arvenia, borduk, borduk_in_peril, calmora, drevia, elsmark, fenwald, galdor,
+  hall_neighbors, hesper, ixmoor, kestany, lopsided_votes, midgame, play, rack_of,
+}
 
 fn start(ribbons: Text, moves_left: Size = 10) -> Position {
-  Position(rack_of(votes, ribbons), :gold, moves_left)
+  Position(rack_of(lopsided_votes, ribbons), :gold, moves_left)
 }
 
 test "an empty hall has a dozen pins and 23 swaps" {
@@ -44,18 +45,6 @@ test "a threat is a majority that the other side has time to complete" {
   expect not start("RR.. .... ....", moves_left: 1).is_under_threat()
   expect not start("GG.. .... ....").is_under_threat()
 }
-
-// These are the pegs in the first visit's deal.
-const arvenia = 0
-const galdor = 1
-const elsmark = 2
-const borduk = 3
-const kestany = 4
-const hesper = 6
-const calmora = 7
-const fenwald = 8
-const ixmoor = 9
-const drevia = 11
 
 test "a poach turns a ribbon, passes the favor and uses a move" {
   before = after_pins([calmora, borduk, arvenia])
@@ -118,10 +107,7 @@ test "a poach that joins exactly half the votes doesn't win" {
 }
 
 test "a poach can threaten a majority and complete it, even as the last move" {
-  warned = after_pins(
-    [borduk, calmora, arvenia, drevia, galdor, hesper, fenwald, elsmark],
-    moves_left: each(10, 30),
-  )
+  warned = after_pins(borduk_in_peril, moves_left: each(10, 30))
   expect warned.is_under_threat()
   before = play(warned, :pin(ixmoor))
   expect before.moves().filter(move => before.wins_by(move)) == [Move.poach(borduk)]

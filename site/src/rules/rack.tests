@@ -1,8 +1,6 @@
-import ./helpers { plainly_wins, rack_of, random_rack }
+import ./helpers { lopsided_votes, plainly_wins, rack_of, random_rack }
 
-const votes: List<u8> = [30, 20, 1, 9, 5, 5, 5, 5, 5, 5, 5, 5]
-
-fn winner_of(ribbons: Text) -> Side? { rack_of(votes, ribbons).winner() }
+fn winner_of(ribbons: Text) -> Side? { rack_of(lopsided_votes, ribbons).winner() }
 
 test "exactly half the votes isn't enough, and one more is" {
   expect winner_of("GG.. .... ....") is none
@@ -17,7 +15,7 @@ test "a majority in two pieces doesn't win" {
 }
 
 test "a side's bloc is the one with the most votes, and not the most coats" {
-  rack = rack_of(votes, "G... .... .GGG")
+  rack = rack_of(lopsided_votes, "G... .... .GGG")
   expect rack.bloc(:gold) == group.of([0])
   expect rack.bloc(:rose) == group.of([])
 }

@@ -1,12 +1,12 @@
 import ./game { Game }
-import ./helpers { after_pins, midgame, play, rack_of }
+import ./helpers {
+  after_pins, borduk, borduk_in_peril, ixmoor, lopsided_votes, midgame, play, rack_of,
+}
 import ./position { Outcome }
 import ./rack { Side }
 import ./summit { Summit, moves_until_bell }
 
-const votes: List<u8> = [30, 20, 1, 9, 5, 5, 5, 5, 5, 5, 5, 5]
-
-fn rose_to_move(ribbons: Text) -> Position { Position(rack_of(votes, ribbons), :rose, 20) }
+fn rose_to_move(ribbons: Text) -> Position { Position(rack_of(lopsided_votes, ribbons), :rose, 20) }
 
 fn duel(summit: Summit, seed: u32, gold: Rival, rose: Rival, favor: Side? = none) -> Outcome {
   play_out(summit, seed, gold, rose, favor).now().outcome
@@ -53,14 +53,14 @@ test "a rival always has a move until the game is over" (summit: Summit, seed: u
 
 test "every rival makes the last move, though it can't win" {
   rival = each(Rival.intern, :attache, :baroness)
-  position = Position(rack_of(votes, each("GG.. RR.. ....", "GGRR RRRR RRRR")), :rose, 1)
+  position = Position(rack_of(lopsided_votes, each("GG.. RR.. ....", "GGRR RRRR RRRR")), :rose, 1)
   expect position.winning_move() is none
   expect rival.choose(position) is some(move) and position.allows(move)
 }
 
 test "every rival moves when every move loses, however far off the bell is" {
   rival = each(Rival.intern, :attache, :baroness)
-  position = Position(rack_of(votes, "GG.. .... ...."), :rose, each(2, 30, 1_000_000))
+  position = Position(rack_of(lopsided_votes, "GG.. .... ...."), :rose, each(2, 30, 1_000_000))
   expect rival.choose(position) is some(move) and position.allows(move)
 }
 
@@ -120,13 +120,13 @@ table gold_margin(outcome: Outcome) -> Int {
 }
 
 test "every rival and a hint complete a majority that only a poach can, even at the bell" {
-  position = after_pins([3, 7, 0, 11, 1, 6, 8, 2, 9], moves_left: each(10, 14, 30))
-  for rival in Rival.all { expect rival.choose(position) == Move.poach(3) }
-  expect advise(position) == Move.poach(3)
+  position = after_pins(borduk_in_peril + [ixmoor], moves_left: each(10, 14, 30))
+  for rival in Rival.all { expect rival.choose(position) == Move.poach(borduk) }
+  expect advise(position) == Move.poach(borduk)
 }
 
 test "the attaché, the baroness and a hint guard against a winning poach" {
-  warned = after_pins([3, 7, 0, 11, 1, 6, 8, 2])
+  warned = after_pins(borduk_in_peril)
   for choice in [Rival.attache.choose(warned), Rival.baroness.choose(warned), advise(warned)] {
     expect choice is some(move) and play(warned, move).winning_move() is none
   }

@@ -1,6 +1,9 @@
 // The shares here were worked out by a separate program, from the hall's plan and its votes.
 import test_tabs { BrowserTab, css, role, wait }
-import ../playing { coat, on_peg, open_classic_hall, open_hall_with_favor, pin, prompt, swap }
+import ../playing {
+  coat, names_on, on_peg, open_classic_hall, open_hall_with_favor, pin, prompt, swap,
+}
+import ../rules/helpers { nearly_won }
 
 with test_tabs
 
@@ -69,9 +72,7 @@ test "the keyboard can bring up a row's count of coalitions" {
 }
 
 test "a swap that joins up the other side's majority wins it for them, and names their kingmaker" {
-  tab = open_hall_with_favor(pins: [
-    "Arvenia", "Fenwald", "Elsmark", "Ixmoor", "Borduk", "Jorvia", "Hesper",
-  ])
+  tab = open_hall_with_favor(pins: names_on(nearly_won) + ["Hesper"])
   swap(tab, "Arvenia", "Galdor")
   expect prompt(tab)
     == "Gold carried the vote. 51 votes in one bloc, and it all hung on Hesper's 5 votes."

@@ -2,13 +2,10 @@ import test_tabs { BrowserTab, css, open_blank_tab, open_tab, wait }
 import ../playing {
   bell, classic, favor_holder, friends, on_peg, open_classic_hall, open_game, pin, poach, prompt,
 }
-import ../rules/position { Move }
+import ../rules/helpers { drevia, galdor, kestany, nearly_won, pinning }
 import ../rules/sitting { Sitting, first_visit, for_puzzle }
 
 with test_tabs
-
-// After these, Gold wins by pinning Galdor.
-const nearly_won: List<Move> = [:pin(0), :pin(8), :pin(2), :pin(9), :pin(3), :pin(10)]
 
 const favor_switch = "Play with the favor, which lets its holder poach a coat"
 
@@ -48,8 +45,8 @@ test "a rival who was thinking doesn't move in the next summit" {
 }
 
 test "the quickest win is remembered, for that summit and rival alone" {
-  pin(open_game(first_visit, moves: nearly_won), ["Galdor"])
-  tab = open_game(first_visit, moves: nearly_won + [Move.pin(11), Move.pin(4)])
+  pin(open_game(first_visit, moves: pinning(nearly_won)), ["Galdor"])
+  tab = open_game(first_visit, moves: pinning(nearly_won + [drevia, kestany]))
   pin(tab, ["Galdor"])
   tab.click("New summit")
   expect tab.texts(css(".honor")) == ["Beaten here in 7 moves"]
@@ -59,7 +56,7 @@ test "the quickest win is remembered, for that summit and rival alone" {
 }
 
 test "a loss earns nothing" {
-  tab = open_game(Sitting { ..first_visit, opener: :rose }, moves: nearly_won)
+  tab = open_game(Sitting { ..first_visit, opener: :rose }, moves: pinning(nearly_won))
   wait(1s)
   expect prompt(tab)
     == "The Attaché carried the vote. 52 votes in one bloc, and it all hung on Galdor's 6 votes."
@@ -68,7 +65,7 @@ test "a loss earns nothing" {
 }
 
 test "friends who play again take turns to open" {
-  tab = open_game(friends, moves: nearly_won)
+  tab = open_game(friends, moves: pinning(nearly_won))
   pin(tab, ["Galdor"])
   tab.click("Play again")
   expect prompt(tab) == "Rose to move. Pick a coat, to pin it or swap it."
@@ -76,8 +73,8 @@ test "friends who play again take turns to open" {
 }
 
 test "a quicker win replaces the record, which outlasts a reload" {
-  pin(open_game(first_visit, moves: nearly_won + [Move.pin(11), Move.pin(4)]), ["Galdor"])
-  tab = open_game(first_visit, moves: nearly_won)
+  pin(open_game(first_visit, moves: pinning(nearly_won + [drevia, kestany])), ["Galdor"])
+  tab = open_game(first_visit, moves: pinning(nearly_won))
   pin(tab, ["Galdor"])
   tab.reload()
   tab.click("New summit")
@@ -85,7 +82,7 @@ test "a quicker win replaces the record, which outlasts a reload" {
 }
 
 test "beating a friend earns nothing" {
-  tab = open_game(friends, moves: nearly_won)
+  tab = open_game(friends, moves: pinning(nearly_won))
   pin(tab, ["Galdor"])
   expect prompt(tab).starts_with("Gold carried the vote.")
   tab.click("New summit")
@@ -93,7 +90,7 @@ test "beating a friend earns nothing" {
 }
 
 test "a rematch between friends doesn't give the first move to the next rival" {
-  tab = open_game(friends, moves: nearly_won + [Move.pin(1)])
+  tab = open_game(friends, moves: pinning(nearly_won + [galdor]))
   tab.click("Play again")
   tab.click("New summit")
   choose(tab, "The Baroness")
@@ -167,14 +164,14 @@ test "Cancel forgets that the favor was switched off" {
 
 test "playing again keeps the way of playing" {
   (sitting, holder) = each((first_visit, "The Attaché"), (classic, ""))
-  tab = open_game(sitting, moves: nearly_won + [Move.pin(1)])
+  tab = open_game(sitting, moves: pinning(nearly_won + [galdor]))
   tab.click("Play again")
   expect favor_holder(tab) == holder and bell(tab) == "30 moves left"
 }
 
 test "each way of playing has its own quickest win" {
-  pin(open_game(classic, moves: nearly_won), ["Galdor"])
-  tab = open_game(first_visit, moves: nearly_won + [Move.pin(11), Move.pin(4)])
+  pin(open_game(classic, moves: pinning(nearly_won)), ["Galdor"])
+  tab = open_game(first_visit, moves: pinning(nearly_won + [drevia, kestany]))
   pin(tab, ["Galdor"])
   tab.click("New summit")
   expect tab.texts(css(".honor")) == ["Beaten here in 9 moves"]

@@ -1,5 +1,6 @@
 import test_tabs { css, wait }
 import ../playing { open_game, pin, swap }
+import ../rules/helpers { arvenia, borduk, calmora, galdor, hesper, lirrin, nearly_won, pinning }
 import ../rules/sitting { Sitting, first_visit }
 
 with test_tabs
@@ -18,20 +19,18 @@ test "the intern targets leverage and not votes, and says how much the target ha
 }
 
 test "a beaten rival concedes, and the replay brings back what they said before" {
-  tab = open_game(first_visit, moves: [
-    :pin(0), :pin(8), :pin(2), :pin(9), :pin(3), :pin(10), :pin(1),
-  ])
+  tab = open_game(first_visit, moves: pinning(nearly_won + [galdor]))
   expect tab.texts(css("q")) == ["My government notes this result with regret."]
   tab.type("Replay", "2")
   expect tab.texts(css("q")) == ["Fenwald is mine. It has 8 votes, and could tip 125 coalitions."]
 }
 
 test "a rival remarks on their swap" {
-  tab = open_game(first_visit, moves: [:pin(0), :swap(5, 6)])
+  tab = open_game(first_visit, moves: [:pin(arvenia), :swap(lirrin, hesper)])
   expect tab.texts(css("q")) == ["Oh dear. Hesper and Lirrin seem to have changed places."]
 }
 
 test "a rival remarks on their poach" {
-  tab = open_game(first_visit, moves: [:pin(7), :pin(3), :pin(0), :poach(7)])
+  tab = open_game(first_visit, moves: [:pin(calmora), :pin(borduk), :pin(arvenia), :poach(calmora)])
   expect tab.texts(css("q")) == ["Calmora has seen reason. I suppose that I owe you a favor."]
 }

@@ -1,7 +1,8 @@
 // A test can't enlarge the browser's text. But the layout is in rem, so a screen that's two thirds
 // as wide stands in for text at 150%.
 import test_tabs { BrowserTab, css }
-import ../playing { friends, open_phone, pin }
+import ../playing { friends, names_on, open_phone, pin }
+import ../rules/helpers { nearly_won }
 import ../rules/sitting { Sitting }
 import ../rules/summit { Summit }
 
@@ -53,7 +54,7 @@ test "in every room and at every width, each count is whole and nothing scrolls 
 test "the dialogs, the chart and the minutes fit every width too" {
   set_time_limit(120s)
   tab = open_phone(friends)
-  pin(tab, ["Arvenia", "Fenwald", "Elsmark", "Ixmoor", "Borduk", "Jorvia", "Galdor"])
+  pin(tab, names_on(nearly_won) + ["Galdor"])
   opened = each("How to play", "Puzzles", "New summit", "Leverage", "Minutes")
   tab.press_in(opened, "enter")
   expect_to_fit(tab, "dialog, .dossier, .minutes")

@@ -1,7 +1,7 @@
 // Players read who's connected from the lines, so these follow each line to the pegs at its ends.
 import test_tabs { BrowserTab, css }
-import ../playing { open_classic_hall, open_game, swap }
-import ../rules/helpers { pairs_by_hand }
+import ../playing { names_on, open_classic_hall, open_game, swap }
+import ../rules/helpers { nearly_won, pairs_by_hand }
 import ../rules/sitting { Sitting }
 
 with test_tabs
@@ -89,9 +89,7 @@ test "a side's color lies under its coats and joins those that are neighbors, wh
 
 test "the replay takes the colors back too" {
   set_time_limit(120s)
-  tab = open_classic_hall(pins: [
-    "Arvenia", "Fenwald", "Elsmark", "Ixmoor", "Borduk", "Jorvia", "Galdor",
-  ])
+  tab = open_classic_hall(pins: names_on(nearly_won) + ["Galdor"])
   expect lines(tab, gold) == "0-1 1-2 2-3" and lines(tab, rose) == "8-9 9-10"
   tab.type("Replay", "5")
   expect lines(tab, gold) == "2-3" and lines(tab, rose) == "8-9"
