@@ -46,6 +46,13 @@ test "a change of mind makes no move" {
   expect held(tab) == "" and tab.count(css(".ribbon")) == 0
 }
 
+test "the keyboard can pin and swap" {
+  tab = open_classic_hall()
+  tab.focus(coat("Arvenia"))
+  for key in ["enter", "enter", "enter", "tab", "enter"] { tab.press(key) }
+  expect on_peg(tab, 1) == "Arvenia, 19 votes, leverage 15%, gold"
+}
+
 test "nobody can pin over a ribbon" {
   tab = open_classic_hall(pins: ["Lirrin", "Lirrin", "Hesper"])
   expect on_peg(tab, 5) == "Lirrin, 1 vote, leverage 7%, gold"

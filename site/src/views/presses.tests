@@ -1,18 +1,21 @@
-// What a finger or a mouse does near the edges of a coat and its label.
+// Every test of which presses are taps and which are drags is here, by finger and by mouse. The
+// other files test what a tap then does.
 import random
-import test_tabs { BoundingBox, BrowserTab, css, wait }
+import test_tabs { BoundingBox, BrowserTab, css, open_tab, wait }
+import extra/sortable/dragging { Point }
 import ../playing {
-  bell, coat, favor_holder, friends, held, minutes, on_peg, open_hall_with_favor, open_phone, pin,
-  prompt, swap, tap,
+  bell, coat, favor_holder, friends, held, minutes, on_peg, open_classic_hall, open_hall_with_favor,
+  open_phone, pin, prompt, swap, tap,
 }
 import ../rules/board { Board }
+import ../rules/delegation { Delegation }
 import ../rules/group { Peg, all_pegs }
 import ../rules/sitting { for_puzzle }
 import ../words
-import ./floor_plan { Point }
 
 with test_tabs
 
+// A finger has to rest before it can drag. A brisk one doesn't.
 type Manner = brisk_finger | resting_finger | mouse
 
 // Presses at the first of these points in the window, moves through the rest, and lets go.
@@ -40,6 +43,124 @@ fn press_down(tab: BrowserTab, manner: Manner, path: [Point]) {
 
 fn lift(tab: BrowserTab, manner: Manner) {
   if manner == :mouse { tab.pointer_up() } else { tab.finger_up() }
+}
+
+fn middle(tab: BrowserTab, name: Str) -> Point {
+  box = tab.bounding_box(coat(name))
+  Point { x: box.x + box.width / 2.0, y: box.y + box.height / 2.0 }
+}
+
+const nothing_has_happened = "Gold to move. Pick a coat, to pin it or swap it."
+
+test "dragging a coat onto a neighbor swaps them, and each picture ends up on its new peg" {
+  tab = open_classic_hall()
+  tab.drag(coat("Lirrin"), coat("Hesper"))
+  wait(1s)
+  expect on_peg(tab, 6) == "Lirrin, 1 vote, leverage 7%, undecided"
+  expect prompt(tab) == "Rose to move. Pick a coat, to pin it or swap it."
+  pictures = tab.bounding_boxes(css(".coat"))
+  expect pictures[Int(Delegation.lirrin)] == tab.bounding_box(css("#peg-6"))
+  expect pictures[Int(Delegation.hesper)] == tab.bounding_box(css("#peg-5"))
+}
+
+test "a coat that's dropped too far away goes back" {
+  tab = open_classic_hall()
+  tab.drag(coat("Arvenia"), each(coat("Drevia"), css("h1")))
+  expect prompt(tab) == nothing_has_happened
+}
+
+test "a drag that wanders back to its own peg picks the coat out, and doesn't pin it" {
+  tab = open_classic_hall()
+  tab.point_at(coat("Lirrin"), 20.0, 40.0)
+  tab.pointer_down()
+  tab.point_at(coat("Lirrin"), 60.0, 60.0)
+  expect tab.count(css(".dragged")) == 1
+  tab.pointer_up()
+  expect prompt(tab) == "Gold to move. Tap Lirrin again to pin it, or a neighbor to swap."
+}
+
+test "Escape calls off a drag" {
+  tab = open_classic_hall()
+  tab.point_at(coat("Lirrin"), 40.0, 40.0)
+  tab.pointer_down()
+  tab.point_at(coat("Hesper"), 40.0, 40.0)
+  tab.press("escape")
+  tab.pointer_up()
+  expect prompt(tab) == nothing_has_happened
+}
+
+test "a finger that rests on a coat can drag it, and the swap is saved" {
+  set_time_limit(120s)
+  tab = open_classic_hall()
+  tab.finger_down(coat("Lirrin"), 40.0, 40.0)
+  wait(1s)
+  tab.finger_move(coat("Hesper"), 40.0, 40.0)
+  tab.finger_up()
+  expect prompt(tab) == "Rose to move. Pick a coat, to pin it or swap it."
+  tab.reload()
+  expect on_peg(tab, 6) == "Lirrin, 1 vote, leverage 7%, undecided"
+}
+
+test "a drag that outlasts a person's turn doesn't move for the rival" {
+  set_time_limit(120s)
+  tab = open_tab("/")
+  tab.point_at(coat("Lirrin"), 40.0, 40.0)
+  tab.pointer_down()
+  tab.point_at(coat("Hesper"), 40.0, 40.0)
+  tap(tab, "Lirrin")
+  tab.pointer_up()
+  expect prompt(tab) == "The Attaché is counting heads… You pinned Lirrin."
+}
+
+test "a drag never swaps a coat that wasn't dragged" {
+  set_time_limit(120s)
+  tab = open_classic_hall()
+  tab.point_at(coat("Lirrin"), 40.0, 40.0)
+  tab.pointer_down()
+  tab.point_at(coat("Hesper"), 40.0, 40.0)
+  tap(tab, "Drevia")
+  tab.pointer_up()
+  expect on_peg(tab, 11) == "Drevia, 13 votes, leverage 10%, undecided"
+  expect prompt(tab) == nothing_has_happened
+}
+
+test "a second tap pins, though the finger lingers" {
+  set_time_limit(120s)
+  tab = open_classic_hall()
+  tab.tap(coat("Lirrin"))
+  tab.finger_down(coat("Lirrin"), 40.0, 40.0)
+  wait(350ms)
+  tab.finger_up()
+  expect on_peg(tab, 5) == "Lirrin, 1 vote, leverage 7%, gold"
+}
+
+test "a press that stays on its peg is a tap, however slow or unsteady it is" {
+  set_time_limit(120s)
+  (manner, is_unsteady) =
+    each((Manner.mouse, false), (Manner.resting_finger, false), (Manner.mouse, true))
+  tab = open_classic_hall()
+
+  // These pin, swap, change their mind, let go, and try to swap straight back.
+  for name in "Lirrin Lirrin Galdor Arvenia Drevia Lirrin Lirrin Galdor Arvenia".split(' ') {
+    start = middle(tab, name)
+    slipped = Point { x: start.x + 10.0, y: start.y + 5.0 }
+    press(tab, manner, if is_unsteady { [start, slipped] } else { [start] })
+  }
+
+  expect prompt(tab) == "Gold to move. Those two were just swapped, and can't go straight back."
+  expect minutes(tab) == ["Gold pinned Lirrin.", "Rose swapped Galdor and Arvenia."]
+}
+
+test "a held coat that's dragged off its peg and back isn't pinned" {
+  set_time_limit(120s)
+  tab = open_classic_hall()
+  tab.click(coat("Lirrin"))
+  tab.point_at(coat("Lirrin"), 40.0, 40.0)
+  tab.pointer_down()
+  tab.point_at(coat("Hesper"), 40.0, 40.0)
+  tab.point_at(coat("Lirrin"), 40.0, 40.0)
+  tab.pointer_up()
+  expect prompt(tab) == "Gold to move. Tap Lirrin again to pin it, or a neighbor to swap."
 }
 
 fn label_of(name: Str) -> Text { css(".peg[aria-label^={name}] .offer") }
@@ -146,11 +267,6 @@ fn slip(tab: BrowserTab, name: Str, toward: F64) {
   press(tab, :resting_finger, [Point { x, y }, Point { x: x + toward * 4.0, y }])
 }
 
-fn middle(tab: BrowserTab, name: Str) -> Point {
-  box = tab.bounding_box(coat(name))
-  Point { x: box.x + box.width / 2.0, y: box.y + box.height / 2.0 }
-}
-
 test "a finger that slips over a coat's side picks it out, where a real drag swaps it" {
   set_time_limit(120s)
   tab = open_phone(friends)
@@ -197,7 +313,7 @@ fn across_side(box: BoundingBox, side: Int, distance: F64) -> Point {
   }
 }
 
-test "each press near a coat's edge is one tap or one drag, by the ticket's rule" {
+test "each press near a coat's edge is one tap, or one drag once it's off the coat and past 10 pixels" {
   set_time_limit(240s)
   manner = each(Manner.brisk_finger, :resting_finger, :mouse)
   tab = open_phone(friends)
