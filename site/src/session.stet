@@ -2,7 +2,8 @@
 import widgets/dialog
 import ./rules/board { Board }
 import ./rules/group { Peg }
-import ./rules/position { Move, Position }
+import ./rules/intent { Intent }
+import ./rules/position { Position }
 import ./rules/puzzle { Puzzle }
 import ./rules/rack { Side }
 import ./rules/rival { Rival }
@@ -89,7 +90,7 @@ fn begin(next: Sitting) {
   save_game()
 }
 
-pub fn move_to(peg: Peg) -> Move? { @board.move_to(peg) }
+pub fn intent_of_tap(peg: Peg) -> Intent { @board.intent_of_tap(peg) }
 
 pub fn tap(peg: Peg) {
   if @board.tap(peg) { record_move() }

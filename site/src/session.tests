@@ -6,6 +6,7 @@ import ./playing {
 import ./rules/helpers {
   arvenia, borduk, drevia, elsmark, fenwald, ixmoor, jorvia, kestany, nearly_won, pinning,
 }
+import ./rules/position { Move }
 import ./rules/sitting { first_visit }
 
 with test_tabs

@@ -1,5 +1,6 @@
 // What the page says about a game in progress.
 import ./rules/group { Peg, everyone }
+import ./rules/intent
 import ./rules/position { Move, Position, Refusal }
 import ./rules/rack { Coat, Rack, Side }
 import ./rules/rival { Rival }
@@ -69,24 +70,27 @@ pub fn challenge(turns: Int) -> Text {
   if turns == 1 { "Win with a single move." } else { "Win in {turns} moves of your own." }
 }
 
+// What the next tap could do, while the coat on this peg is held.
 pub fn options_for(position: Position, peg: Peg) -> Text {
   // Whatever the figures say, it offers just the poaches that a second tap would make.
   claim result.ends_with("poach it, or a neighbor to swap.") == position.allows(:poach(peg))
 
-  coat = position.rack.coats[peg]
-  name = coat.delegation.title
-  if coat.ribbon is none { return "Tap {name} again to pin it, or a neighbor to swap." }
+  name = name_at(position.rack, peg)
   only_swap = "Tap a neighbor to swap it with {name}."
-  if position.favor != position.turn or coat.ribbon == position.turn { return only_swap }
-  options = if position.allows(:poach(peg)) {
-    "Tap {name} again to poach it, or a neighbor to swap."
-  } else if coat.is_poached {
-    "It can't be poached twice. {only_swap}"
-  } else {
-    "That's too little to poach. {only_swap}"
-  }
+  match intent.of_tap(position, peg, peg) {
+    :attempt(:pin(_)) => "Tap {name} again to pin it, or a neighbor to swap."
+    :attempt(:poach(_)) => {
+      options = match position.refusal(:poach(peg)) {
+        none => "Tap {name} again to poach it, or a neighbor to swap."
+        some(:already_poached) => "It can't be poached twice. {only_swap}"
+        some(:too_little_pressure(_)) => "That's too little to poach. {only_swap}"
+        some(_) => return only_swap  // Only the favor's holder is told the pressure.
+      }
 
-  "{figures(position, peg)} {options}"
+      "{figures(position, peg)} {options}"
+    }
+    else => only_swap
+  }
 }
 
 pub fn advice(rack: Rack, move: Move) -> Text {

@@ -1,6 +1,7 @@
 // The game that's being played, and what a tap, a drag, a hint, Undo or a rival can do to it.
 import ./game { Game }
 import ./group { Peg }
+import ./intent { Intent }
 import ./position { Move, Refusal }
 import ./rival { advise }
 import ./sitting { Sitting }
@@ -78,16 +79,8 @@ pub fn Board.step(self) -> Size {
   @reviewed_step else @game.moves_made()
 }
 
-// The move that a tap on this peg would try.
-pub fn Board.move_to(self, peg: Peg) -> Move? {
-  from = try @held
-
-  // Someone who's told to swap a coat may well tap it first, and doesn't mean to pin it.
-  if from == peg and @hint is not some(:swap(_, _)) {
-    return if @game.now().is_contested(peg) { :poach(peg) } else { :pin(peg) }
-  }
-
-  if @game.now().rack.room.are_neighbors(from, peg) { :swap(from, peg) } else { none }
+pub fn Board.intent_of_tap(self, peg: Peg) -> Intent {
+  intent.of_tap(@game.now(), peg, @held, hint: @hint)
 }
 
 // Returns true if it made a move, as `drop_on` and `reply` do.
@@ -110,15 +103,10 @@ pub fn Board.tap(edit self, peg: Peg) -> Bool {
   claim if is_new_choice and is_persons_turn(before.sitting, before.game) { @held == peg }
   claim if @held is not none { not result and (@held == peg or @held == before.held) }
 
-  match @move_to(peg) {
-    none => @hold(peg)
-    some(:pin(_)) if @game.now().rack.coats[peg].ribbon is not none => @let_go()
-    some(:poach(_)) => {
-      // It lets go even if it's refused, or a tap on a neighbor would then swap by accident.
-      @let_go()
-      return @attempt(:poach(peg))
-    }
-    some(move) => return @attempt(move)
+  match @intent_of_tap(peg) {
+    :hold => @hold(peg)
+    :let_go => @let_go()
+    :attempt(move) => return @attempt(move)
   }
 
   false
@@ -139,8 +127,10 @@ pub fn Board.drop_on(edit self, dragged: Peg, target: Peg?) -> Bool {
   claim if result { is_persons_turn(before.sitting, before.game) }
   claim if @held is not none { not result and @held == dragged }
 
-  if @held == dragged and target is some(peg) and @move_to(peg) is some(:swap(from, to)) {
-    return @attempt(:swap(from, to))
+  if @held == dragged
+      and target is some(peg)
+      and @game.now().rack.room.are_neighbors(dragged, peg) {
+    return @attempt(:swap(dragged, peg))
   }
 
   @let_go()
@@ -227,8 +217,12 @@ fn Board.attempt(edit self, move: Move) -> Bool {
   claim if result { @has_played(old self, move) } else { @has_same_game(old self) }
 
   @refusal = @game.play(move)
-  if @refusal is not none { return false }
-  @held = none
-  @hint = none
-  true
+
+  // A refused poach lets go too, or a tap on a neighbor would then swap by accident.
+  if @refusal is none or move is :poach(_) {
+    @held = none
+    @hint = none
+  }
+
+  @refusal is none
 }

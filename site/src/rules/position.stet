@@ -72,11 +72,6 @@ pub fn Position.refusal(self, move: Move) -> Refusal? {
   }
 }
 
-// Whether this is the other side's coat, in a game where coats can be poached.
-pub fn Position.is_contested(self, peg: Peg) -> Bool {
-  @favor is not none and @rack.coats[peg].ribbon == @turn.other()
-}
-
 // How this coat stands up to the side whose turn it is.
 pub fn Position.contest(self, peg: Peg) -> Contest {
   claim result.pressure == @pressure_on(peg, @turn) and result.leverage == @leverage_of(peg)

@@ -215,18 +215,19 @@ table Offer | label: Str {
   barred    | "Not yet"
 }
 
-// What a tap on this peg would do to the coat that's held.
+// What a tap on this peg would do to the coat that's held. A poach that would be refused gets no
+// label, since the prompt explains it.
 fn offer_on(peg: Peg) -> Offer? {
-  move = try session.move_to(peg)
-  if not session.shown.allows(move) {
-    return if move is :swap(_, _) { :barred } else { none }
-  }
-
+  :attempt(move) = session.intent_of_tap(peg) else return none
   match move {
     :pin(_) => :pin
-    :poach(_) => :poach
-    :swap(_, _) => :swap
+    :poach(_) => if session.shown.allows(move) { :poach } else { none }
+    :swap(_, _) => if session.shown.allows(move) { :swap } else { :barred }
   }
+}
+
+fn is_hinted(peg: Peg) -> Bool {
+  session.intent_of_tap(peg) is :attempt(move) and session.hint == move
 }
 
 view OfferLabel(peg: Peg) {
@@ -236,7 +237,7 @@ view OfferLabel(peg: Peg) {
     :pin | :poach => <span class="offer pin side-{session.shown.turn.name}">
       <Icon name={if offer == :pin { icons.award } else { icons.handshake }}/>{offer.label}
     </span>
-    :swap => <span class="offer" class.hinted={session.hint == session.move_to(peg)}>
+    :swap => <span class="offer" class.hinted={is_hinted(peg)}>
       <Icon name={icons.arrow_left_right}/>{offer.label}
     </span>
     :barred => <span class="offer barred"><Icon name={icons.lock}/>{offer.label}</span>
