@@ -5,7 +5,7 @@ import ./rules/position { Move, Position, Refusal }
 import ./rules/rack { Coat, Rack, Side }
 import ./rules/rival { Rival }
 import ./rules/sitting { Sitting }
-import ./rules/standing { Standing, linchpin }
+import ./rules/standing { Standing, kingmaker }
 
 pub table rival_name(rival: Rival) -> Str {
   :intern   => "The Intern"
@@ -87,7 +87,7 @@ pub fn options_for(position: Position, peg: Peg) -> Text {
         some(_) => return only_swap  // Only the favor's holder is told the pressure.
       }
 
-      "{figures(position, peg)} {options}"
+      "{describe_pressure(position, peg)} {options}"
     }
     else => only_swap
   }
@@ -111,15 +111,15 @@ pub fn excuse(position: Position, refusal: Refusal) -> Text {
     :not_theirs => "Only a coat that wears the other ribbon can be poached."
     :already_poached => "That coat has been poached, and can never be poached again."
     :too_little_pressure(peg) =>
-      "{figures(position, peg)} A poach needs more pressure than leverage."
+      "{describe_pressure(position, peg)} A poach needs more pressure than leverage."
   }
 }
 
 // The exact counts decide a poach, so they're added wherever the rounded figures would mislead.
-fn figures(position: Position, peg: Peg) -> Text {
+fn describe_pressure(position: Position, peg: Peg) -> Text {
   (printed, exact) = (position.printed_contest(peg), position.contest(peg))
-  rounded = "Pressure {printed.pressure}% against leverage {printed.leverage}%."
-  if printed.gives_way() == exact.gives_way() or position.rack.coats[peg].is_poached {
+  rounded = "Pressure {printed.pressure_percent}% against leverage {printed.leverage_percent}%."
+  if printed.seems_to_give_way() == exact.gives_way() or position.rack.coats[peg].is_poached {
     return rounded
   }
 
@@ -144,7 +144,7 @@ pub fn verdict(position: Position) -> Text {
   rack = position.rack
   :won(side) = position.outcome else return "The bell rang before anyone joined up a majority."
   count = "{rack.votes(rack.bloc(side))} votes in one bloc"
-  peg = linchpin(rack, side) else return "{count}."
+  peg = kingmaker(rack, side) else return "{count}."
   "{count}, and it all hung on {name_at(rack, peg)}'s {votes(rack.coats[peg].votes)}."
 }
 

@@ -1,7 +1,7 @@
 // One moment of a game, and the moves that lead on from it.
 import ./group { Group, Peg, all_pegs, has, only, peg_count, union }
 import ./leverage
-import ./pressure { Contest, summed_leverage, weigh }
+import ./pressure { Contest, PrintedContest, summed_leverage, weigh, weigh_as_printed }
 import ./rack { Coat, Rack, Side, delegations_differ }
 
 pub type Move = pin(Peg) | swap(Peg, Peg) | poach(Peg)
@@ -79,13 +79,12 @@ pub fn Position.contest(self, peg: Peg) -> Contest {
   weigh(@rack, leverage.in_cloakroom(@rack), @turn, peg)
 }
 
-// The same contest in the board's figures. They're rounded, so they never decide a poach.
-pub fn Position.printed_contest(self, peg: Peg) -> Contest {
+pub fn Position.printed_contest(self, peg: Peg) -> PrintedContest {
   spec printed = leverage.figures(leverage.in_cloakroom(@rack))
-  claim result.pressure == summed_leverage(@rack, printed, @turn, peg)
-  claim result.leverage == printed[peg]
+  claim result.pressure_percent == summed_leverage(@rack, printed, @turn, peg)
+  claim result.leverage_percent == printed[peg]
 
-  weigh(@rack, leverage.figures(leverage.in_cloakroom(@rack)), @turn, peg)
+  weigh_as_printed(@rack, @turn, peg)
 }
 
 pub spec fn Position.leverage_of(self, peg: Peg) -> Int { leverage.in_cloakroom(@rack)[peg] }

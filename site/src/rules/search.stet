@@ -121,7 +121,10 @@ fn estimate(position: Position, prices: Prices) -> Score {
     none => 0
   }
 
-  standing(rack, side, prices) - standing(rack, side.other(), prices) + forecast(rack, side) + favor
+  side_score(rack, side, prices)
+    - side_score(rack, side.other(), prices)
+    + forecast(rack, side)
+    + favor
 }
 
 // Who would have the votes to win if the sides took turns to pin the biggest coat that's left.
@@ -137,7 +140,7 @@ fn forecast(rack: Rack, first: Side) -> Int {
   if rack.votes(everyone) - votes >= rack.quota() { -points_for_having_the_votes } else { 0 }
 }
 
-fn standing(rack: Rack, side: Side, prices: Prices) -> Int {
+fn side_score(rack: Rack, side: Side, prices: Prices) -> Int {
   pinned =
     rack.coats.sum(coat => if coat.ribbon == side { prices[Int(coat.delegation)] } else { 0 })
   joined = rack.votes(rack.bloc(side))

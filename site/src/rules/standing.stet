@@ -56,7 +56,7 @@ spec fn is_needed(rack: Rack, bloc: Group, peg: Peg) -> Bool {
 }
 
 // The smallest delegation that a winning side couldn't have done without.
-pub fn linchpin(rack: Rack, side: Side) -> Peg? {
+pub fn kingmaker(rack: Rack, side: Side) -> Peg? {
   claim if result is some(peg) { is_needed(rack, rack.bloc(side), peg) }
   claim every other: Peg {
     if is_needed(rack, rack.bloc(side), other) {

@@ -7,7 +7,7 @@ test "a delegation with a majority of its own comes first, with all the leverage
   expect standings[1].vote_share == 4.0 and standings[1].leverage_share == 0.0
 }
 
-test "the linchpin may be needed only as a bridge, and a passenger never is one" {
+test "the kingmaker may be needed only as a bridge, and a passenger never is one" {
   votes: List<u8> = [30, 2, 30, 1, 5, 5, 5, 5, 5, 4, 4, 4]
-  expect linchpin(rack_of(votes, "GGGG .... ...."), :gold) == 1
+  expect kingmaker(rack_of(votes, "GGGG .... ...."), :gold) == 1
 }

@@ -4,7 +4,7 @@ import icons { Icon }
 import page
 import extra/sortable/dragging { Point }
 import ../rules/group { Peg, all_pegs, has }
-import ../rules/standing { Standing, linchpin, percent }
+import ../rules/standing { Standing, kingmaker, percent }
 import ../session
 import ../words
 import ./coat { CoatDrawing }
@@ -172,7 +172,7 @@ view HangingCoat(entry: Standing, pull: Point?) {
       <CoatDrawing coat={coat}/>
       <b class="ticket">"{coat.votes}"</b>
       if mark_on(peg) is some(mark) { <span class="badged"><Badge mark={mark}/></span> }
-      if winner is some(side) and linchpin(rack, side) == peg {
+      if winner is some(side) and kingmaker(rack, side) == peg {
         <span class="offer pin side-{side.name}"><Icon name={icons.crown}/>"Kingmaker"</span>
       }
     </div>
