@@ -2,14 +2,12 @@
 // other files test what a tap then does.
 import random
 import test_tabs { BoundingBox, BrowserTab, css, open_tab, wait }
-import extra/sortable/dragging { Point }
 import ../playing {
   bell, coat, favor_holder, friends, held, minutes, on_peg, open_classic_hall, open_hall_with_favor,
   open_phone, pin, prompt, swap, tap,
 }
 import ../rules/board { Board }
 import ../rules/delegation { Delegation }
-import ../rules/group { Peg, all_pegs }
 import ../rules/sitting { for_puzzle }
 import ../words
 
@@ -290,7 +288,8 @@ test "a finger that slips toward the coat that it was just swapped with doesn't 
   expect on_peg(tab, 7) == "Calmora, 14 votes, leverage 10%, gold, open to a poach"
 }
 
-// The coat that a player sees at a point. Labels are drawn over the coats.
+// The coat that a player sees at a point. Labels are drawn over the coats. This and the random test
+// below are a model of a press, so they use none of the functions or limits in presses.stet.
 fn seen_at(tab: BrowserTab, point: Point) -> Peg? {
   dot = BoundingBox { x: point.x, y: point.y, width: 0.01, height: 0.01 }
   labeled = all_pegs.first_where(peg => {

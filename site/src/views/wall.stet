@@ -1,7 +1,7 @@
 // What's behind the coats: the rails, and the lines that show who can talk to whom.
 import ../rules/rack { Rack, Side }
 import ../rules/summit { Summit }
-import ./floor_plan { Point, center, rail_top }
+import ./floor_plan { PlanPoint, center, rail_top }
 import ./furniture { Furniture }
 
 pub view Wall(summit: Summit, rack: Rack) {
@@ -42,6 +42,6 @@ view Territory(rack: Rack, side: Side) {
   </g>
 }
 
-view Link(from: Point, to: Point) {
+view Link(from: PlanPoint, to: PlanPoint) {
   <line x1={from.x} y1={from.y} x2={to.x} y2={to.y}/>
 }

@@ -11,15 +11,15 @@ fn number(tab: BrowserTab, shape: Str, attribute: Str) -> F64 {
 }
 
 // Where the middle of each peg's button is on the screen, in the units of the wall's drawing.
-fn buttons(tab: BrowserTab) -> List<Point> {
+fn buttons(tab: BrowserTab) -> List<PlanPoint> {
   wall = tab.bounding_box(css(".wall svg"))
-  tab.bounding_boxes(css(".peg")).map(box => Point {
+  tab.bounding_boxes(css(".peg")).map(box => PlanPoint {
     x: (box.x + box.width / 2.0 - wall.x) * 840.0 / wall.width,
     y: (box.y + box.height / 2.0 - wall.y) * 630.0 / wall.height,
   })
 }
 
-fn peg_at(pegs: [Point], x: F64, y: F64) -> Text {
+fn peg_at(pegs: [PlanPoint], x: F64, y: F64) -> Text {
   peg = pegs.find_where(it => (it.x - x).abs() < 1.0 and (it.y - y).abs() < 1.0) else return "none"
   "{peg}"
 }
