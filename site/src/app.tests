@@ -143,7 +143,7 @@ test "a newcomer who follows the hints wins their first game" {
   tab = open_tab("/")
   while tab.is_visible("Hint") {
     tab.click("Hint")
-    offer = if tab.count(css(".hinted")) == 1 { ".hinted" } else { ".pin" }
+    offer = if tab.count(css(".hinted")) == 1 { ".hinted" } else { ".offer.ribbon-colored" }
     tab.press_in(css(".peg:has({offer})"), "enter")
     wait(1s)
   }

@@ -109,32 +109,3 @@
 @media (hover: hover) {
   .peg:hover:not([aria-disabled="true"]) { background: #ffffff10 }
 }
-
-.offer {
-  position: absolute;
-  top: -3%;
-  left: 50%;
-  display: flex;
-  gap: 0.3em;
-  align-items: center;
-  padding: 0.2em 0.7em;
-  border-radius: 2em;
-  background: var(--paper);
-  box-shadow: 0 2px 8px #0009;
-  color: var(--ink);
-  font-size: max(11px, 1.9cqw);
-  font-weight: 700;
-  white-space: nowrap;
-  translate: -50%;
-}
-
-.offer.pin { background: var(--ribbon) }
-.offer.hinted { background: var(--leverage) }
-.offer.barred { background: var(--night); color: var(--haze) }
-
-/* A label is narrower than its button, or a press on its end would go to the next coat. */
-.peg .offer { max-width: calc(100% - 2px); justify-content: center }
-
-@container (max-width: 370px) {
-  .peg .offer { gap: 0.15em; padding-inline: 0.3em }
-}

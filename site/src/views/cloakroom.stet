@@ -1,6 +1,5 @@
 // The board. Its buttons stay with the pegs, so that the focus keeps its place, while the pictures
 // of the coats slide about beneath them.
-import icons { Icon }
 import extra/sortable/dragging { Point }
 import ../rules/group { Peg, has }
 import ../rules/standing { Standing, kingmaker, percent }
@@ -9,6 +8,7 @@ import ../words
 import ./coat { CoatDrawing }
 import ./confetti { Confetti }
 import ./floor_plan { center }
+import ./label { KingmakerLabel, OfferLabel, offer_on }
 import ./mark { Badge, mark_on }
 import ./presses { press_tracker }
 import ./wall { Wall }
@@ -76,9 +76,7 @@ view HangingCoat(entry: Standing, pull: Point?) {
       <CoatDrawing coat={coat}/>
       <b class="ticket">"{coat.votes}"</b>
       if mark_on(peg) is some(mark) { <span class="badged"><Badge mark={mark}/></span> }
-      if winner is some(side) and kingmaker(rack, side) == peg {
-        <span class="offer pin side-{side.name}"><Icon name={icons.crown}/>"Kingmaker"</span>
-      }
+      if winner is some(side) and kingmaker(rack, side) == peg { <KingmakerLabel side={side}/> }
     </div>
     <span class="name">{coat.delegation.title}</span>
     <span class="leverage">
@@ -110,40 +108,4 @@ view PegButton(entry: Standing, ...button) {
   >
     <OfferLabel peg={peg}/>
   </button>
-}
-
-table Offer | label: Str {
-  pin       | "Pin"
-  poach     | "Poach"
-  swap      | "Swap"
-  barred    | "Not yet"
-}
-
-// What a tap on this peg would do to the coat that's held. A poach that would be refused gets no
-// label, since the prompt explains it.
-fn offer_on(peg: Peg) -> Offer? {
-  :attempt(move) = session.intent_of_tap(peg) else return none
-  match move {
-    :pin(_) => :pin
-    :poach(_) => if session.shown.allows(move) { :poach } else { none }
-    :swap(_, _) => if session.shown.allows(move) { :swap } else { :barred }
-  }
-}
-
-fn is_hinted(peg: Peg) -> Bool {
-  session.intent_of_tap(peg) is :attempt(move) and session.hint == move
-}
-
-view OfferLabel(peg: Peg) {
-  offer = offer_on(peg) else return
-
-  match offer {
-    :pin | :poach => <span class="offer pin side-{session.shown.turn.name}">
-      <Icon name={if offer == :pin { icons.award } else { icons.handshake }}/>{offer.label}
-    </span>
-    :swap => <span class="offer" class.hinted={is_hinted(peg)}>
-      <Icon name={icons.arrow_left_right}/>{offer.label}
-    </span>
-    :barred => <span class="offer barred"><Icon name={icons.lock}/>{offer.label}</span>
-  }
 }

@@ -46,7 +46,7 @@ test "the winning bloc stands out, and its kingmaker is the smallest member that
   tab = finished_game()
   expect tab.texts(css(".coat:not(.outvoted) .name"))
     == ["Borduk", "Calmora", "Drevia", "Elsmark", "Hesper"]
-  expect tab.texts(css(".coat:has(.offer) .name")) == ["Elsmark"]
+  expect tab.texts(css(".coat:has(.label) .name")) == ["Elsmark"]
   expect tab.count(css(".confetti.side-gold")) == 1
 }
 
@@ -76,6 +76,6 @@ test "a swap that joins up the other side's majority wins it for them, and names
   swap(tab, "Arvenia", "Galdor")
   expect prompt(tab)
     == "Gold carried the vote. 51 votes in one bloc, and it all hung on Hesper's 5 votes."
-  expect tab.texts(css(".coat:has(.offer) .name")) == ["Hesper"]
-  expect tab.texts(css(".offer")) == ["Kingmaker"]
+  expect tab.texts(css(".coat:has(.label) .name")) == ["Hesper"]
+  expect tab.texts(css(".label")) == ["Kingmaker"]
 }
