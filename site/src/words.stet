@@ -22,7 +22,16 @@ pub fn votes(count: Int) -> Text { count.with_noun("vote", "votes") }
 
 pub fn name_at(rack: Rack, peg: Peg) -> Text { rack.coats[peg].delegation.title }
 
-pub fn neighbors(rack: Rack, peg: Peg) -> Text {
+// What a screen reader says for a peg's button. `mark` and `offer` are the words that show there.
+pub fn spoken_name(rack: Rack, entry: Standing, mark: Str?, offer: Str?) -> Text {
+  coat = entry.coat
+  weight = "{votes(coat.votes)}, leverage {entry.figure}%"
+  marked = if mark is some(label) { ", {label}" } else { "" }
+  offered = if offer is some(label) { " {label}." } else { "" }
+  "{coat.delegation.title}, {weight}, {coat.loyalty()}{marked}. {neighbors(rack, entry.peg)}{offered}"
+}
+
+fn neighbors(rack: Rack, peg: Peg) -> Text {
   var names = rack.room.neighbors_of(peg).map(other => name_at(rack, other))
   last = names.pop() else return "No neighbors."
   if names.is_empty() { "Neighbor: {last}." } else { "Neighbors: {names.join(", ")} and {last}." }
