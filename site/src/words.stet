@@ -85,15 +85,22 @@ pub fn options_for(position: Position, peg: Peg) -> Text {
   claim result.ends_with("poach it, or a neighbor to swap.") == position.allows(:poach(peg))
 
   name = name_at(position.rack, peg)
+  pin_or_swap = "Tap {name} again to pin it, or a neighbor to swap."
   only_swap = "Tap a neighbor to swap it with {name}."
+
+  // Neither of these ends as the offer of a poach does, whatever the coat is called.
+  prove not pin_or_swap.ends_with("poach it, or a neighbor to swap.")
+  prove not only_swap.ends_with("swap.") by { cases position.rack.coats[peg].delegation }
+
   match intent.of_tap(position, peg, peg) {
-    :attempt(:pin(_)) => "Tap {name} again to pin it, or a neighbor to swap."
-    :attempt(:poach(_)) => {
-      options = match position.refusal(:poach(peg)) {
-        none => "Tap {name} again to poach it, or a neighbor to swap."
-        some(:already_poached) => "It can't be poached twice. {only_swap}"
-        some(:too_little_pressure(_)) => "That's too little to poach. {only_swap}"
-        some(_) => return only_swap  // Only the favor's holder is told the pressure.
+    :attempt(:pin(_)) => pin_or_swap
+    :attempt(:poach(_)) if position.favor == position.turn => {
+      options = if position.allows(:poach(peg)) {
+        "Tap {name} again to poach it, or a neighbor to swap."
+      } else if position.rack.coats[peg].is_poached {
+        "It can't be poached twice. {only_swap}"
+      } else {
+        "That's too little to poach. {only_swap}"
       }
 
       "{describe_pressure(position, peg)} {options}"
