@@ -1,4 +1,5 @@
 @import "stet/look";
+@import "./small_screens.css";
 
 @palette { color: #d9a21b; gray: warm }
 

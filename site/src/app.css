@@ -1,3 +1,4 @@
+/* This is the wide layout. small_screens.css has each step down from it. */
 .page {
   /* The board is as big as it can be while its tally and buttons still fit in the window. */
   --board-width: clamp(34rem, (100dvh - 16.3rem - var(--key-height, 0rem)) * 4 / 3, 60rem);
@@ -30,12 +31,3 @@ main {
 
 .table, aside { display: grid; grid-template-columns: minmax(0, 1fr); gap: 0.7rem }
 aside { container: side / inline-size }
-
-@media (max-width: 60rem) {
-  .page { max-width: 46rem; padding: 0.75rem 0.6rem }
-  main { grid-template-columns: minmax(0, 1fr) }
-}
-
-@media (max-width: 24rem) {
-  nav button { padding-inline: 0.5rem }
-}

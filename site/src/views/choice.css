@@ -18,7 +18,3 @@ small { display: block; color: var(--faded-ink); font-size: 0.8rem; line-height:
 
 .thumbnail { flex: none; width: 4rem; height: 4rem; padding: 0.3rem; border-radius: 8px; background: var(--wall) }
 .thumbnail circle { fill: var(--ribbon, var(--haze)) }
-
-@media (max-width: 15rem) {
-  .choice { flex-direction: column; align-items: start }
-}

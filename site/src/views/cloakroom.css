@@ -1,6 +1,6 @@
 .cloakroom {
   position: relative;
-  container-type: inline-size;
+  container: board / inline-size;
   border-radius: 12px;
   background:
     radial-gradient(70% 60% at 50% 0, #ffe2a024, transparent),

@@ -22,7 +22,3 @@
 
 /* An offer is narrower than its peg's button, or a press on its end would go to the next coat. */
 .offer { max-width: calc(100% - 2px); justify-content: center }
-
-@container (max-width: 370px) {
-  .offer { gap: 0.15em; padding-inline: 0.3em }
-}

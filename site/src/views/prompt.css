@@ -14,10 +14,3 @@
 p { margin: 0; font-size: 0.95rem; line-height: 1.3 }
 strong { margin-right: 0.2em; font: 700 1.2rem var(--font-heading) }
 .buttons { display: flex; flex: none; gap: 0.2rem }
-
-@media (max-width: 40rem) {
-  .prompt { flex-direction: column; gap: 0; align-items: stretch; padding: 0.6rem 0.8rem }
-  .buttons { flex-wrap: wrap; justify-content: end }
-  strong { display: block }
-  p { min-height: 4.3rem }
-}

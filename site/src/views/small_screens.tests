@@ -29,12 +29,40 @@ test "at 340 pixels with text at 150%, the three buttons are on the screen" {
   expect tab.count(css("nav button")) == 3 and lies_within(tab, "nav button", "html")
 }
 
-// The first stands for 320 pixels with text at 150%. Most others are on both sides of each change
-// in the layout.
-const widths = [213, 240, 241, 304, 305, 320, 340, 384, 385, 640, 641, 960, 961, 1280]
+// The steps of small_screens.css, which says what each is for. `widest` is the widest window, in
+// pixels, that takes the step. A rem is 16 pixels, and a container is 1.2rem less than the window.
+table Step       | query: Str                              | widest: Int {
+  one_column     | "@media (max-width: 60rem)"             | 960
+  stacked_prompt | "@media (max-width: 40rem)"             | 640
+  bigger_dots    | "@container board (max-width: 32rem)"   | 531
+  tight_labels   | "@container board (max-width: 370px)"   | 389
+  tight_buttons  | "@media (max-width: 24rem)"             | 384
+  short_bars     | "@container side (max-width: 22.8rem)"  | 384
+  smaller_table  | "@container side (max-width: 17.8rem)"  | 304
+  stacked_cards  | "@media (max-width: 15rem)"             | 240
+  wrapped_favor  | "@container tally (max-width: 13.8rem)" | 240
+}
+
+const style_sheet: Str = embed "../../small_screens.css"
+
+test "each step in the style sheet is one that's tried here" {
+  written = style_sheet.lines().filter(line => line.starts_with("@") and line.contains("width"))
+  expect written.join("\n") == Step.all.map(step => "{step.query} \{").join("\n")
+}
+
+const smallest_phone = 320
+const smallest_phone_with_large_text = smallest_phone * 2 / 3
+const small_phone = 340
+const desktop = 1280
+
+// These screens, and the two sides of each step.
+fn widths() -> Set<Int> {
+  screens: List<Int> = [smallest_phone_with_large_text, smallest_phone, small_phone, desktop]
+  Set.of((screens + Step.all.flat_map(step => [step.widest, step.widest + 1])).sorted())
+}
 
 fn expect_to_fit(tab: BrowserTab, boxes: Str) {
-  for width in widths {
+  for width in widths() {
     tab.resize(width, 800)
     expect not tab.overflows_horizontally(css("html, {boxes}"))
     expect lies_within(tab, "header button, .prompt button, dialog button", "html")

@@ -1,4 +1,4 @@
-.tally { container-type: inline-size; display: grid; grid-template-columns: 1fr auto 1fr; gap: 0.3rem; align-items: end }
+.tally { container: tally / inline-size; display: grid; grid-template-columns: 1fr auto 1fr; gap: 0.3rem; align-items: end }
 p { margin: 0 }
 
 .score { display: grid; align-self: stretch; align-content: space-between; color: var(--ribbon); line-height: 1.15 }
@@ -31,13 +31,3 @@ p { margin: 0 }
 .bar::after { content: ""; position: absolute; inset: -4px calc(50% - 1px); background: var(--paper) }
 .joined { background: var(--ribbon) }
 .pinned { background: repeating-linear-gradient(120deg, var(--ribbon) 0 2px, transparent 0 6px); opacity: 0.7 }
-
-/* Each part gets its own line, so that the board doesn't jump when the favor changes hands. */
-@media (max-width: 40rem) {
-  .score p, .score .count { flex-direction: column; align-items: start }
-  .score.side-rose p { align-items: end; justify-content: start }
-}
-
-@container (max-width: 13.8rem) {
-  .favor { white-space: normal }
-}

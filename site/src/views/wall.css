@@ -9,11 +9,6 @@ svg { display: block; width: 100% }
 .territory line { stroke: var(--ribbon); stroke-width: 64 }
 .territory > * { animation: spread 0.6s ease-in }
 
-/* The drawing shrinks on a phone, so its dots grow. */
-@container (max-width: 32rem) {
-  .whispers { stroke-width: 8; stroke-dasharray: 0 12.5 }
-}
-
 @keyframes spread {
   from { opacity: 0 }
 }
