@@ -1,8 +1,32 @@
 import test_tabs { css, open_blank_tab, open_tab, wait }
-import ./playing { bell, coat, held, names_on, on_peg, open_classic_hall, pin, prompt, swap, tap }
+import ./playing {
+  bell, coat, held, minutes, names_on, on_peg, open_classic_hall, pin, prompt, swap, tap,
+}
 import ./rules/helpers { nearly_won }
 
 with test_tabs
+
+test "the example in README.md runs as it's shown" {
+  set_time_limit(120s)
+  tab = open_tab("/")
+  tap(tab, "Borduk")
+  expect prompt(tab) == "Your move. Tap Borduk again to pin it, or a neighbor to swap."
+  tap(tab, "Borduk")
+  wait(1s)
+  expect tab.texts(css("q")) == ["Arvenia is mine. It has 19 votes, and could tip 383 coalitions."]
+  pin(tab, ["Elsmark"])
+  wait(1s)
+  expect tab.texts(css(".score.side-gold .count > span")) == ["27 votes joined"]
+  expect tab.texts(css("tbody tr")).has("Lirrin 1 283")
+  swap(tab, "Lirrin", "Galdor")
+  wait(1s)
+  expect tab.texts(css("tbody tr")).has("Lirrin 1 213") and bell(tab) == "24 moves left"
+  expect minutes(tab)[3..] == [
+    "The Attaché pinned Calmora.",
+    "You swapped Lirrin and Galdor.",
+    "The Attaché pinned Drevia.",
+  ]
+}
 
 test "a second tap pins a ribbon, and the sides take turns" {
   tab = open_classic_hall()
