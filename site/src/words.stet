@@ -90,7 +90,7 @@ pub fn options_for(position: Position, peg: Peg) -> Text {
 
   // Neither of these ends as the offer of a poach does, whatever the coat is called.
   prove not pin_or_swap.ends_with("poach it, or a neighbor to swap.")
-  prove not only_swap.ends_with("swap.") by { cases position.rack.coats[peg].delegation }
+  prove not only_swap.ends_with("swap.")
 
   match intent.of_tap(position, peg, peg) {
     :attempt(:pin(_)) => pin_or_swap

@@ -310,10 +310,6 @@ pub fn Position.winning_move(self) -> Move? {
   }
 
   prove every peg: Peg {
-    if @wins_by(:poach(peg)) { @could_poach(@turn, peg) }
-  }
-
-  prove every peg: Peg {
     if @wins_by(:poach(peg)) { listed.has(:poach(peg)) }
   }
 
